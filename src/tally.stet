@@ -1,0 +1,76 @@
+// The running totals, in which each stem counts once.
+import ./production { CubicMeters, Stem }
+
+pub data Total { stems: Int = 0, volume: CubicMeters = 0 }
+
+pub type Tally {
+  pub readonly counted: Map<Text, Stem> = Map(),  // by identifier
+  pub readonly total: Total = Total {},
+  pub readonly by_species: Map<Text, Total> = Map(),
+}
+  // A stem can only be kept under its own identifier, so it's kept once.
+  claim every id, stem in @counted { stem.id == id }
+
+  // The totals are those of the counted stems.
+  claim @total.stems == @counted.size
+  claim @total.volume == @counted.values().sum(stem => stem.volume)
+  claim every species: Text {
+    (@by_species.get(species) else Total {}).stems
+      == @counted.values().count(stem => stem.species == species)
+  }
+  claim every species: Text {
+    (@by_species.get(species) else Total {}).volume
+      == @counted.values().sum(stem => if stem.species == species { stem.volume } else { 0 })
+  }
+
+  // A stem that has been counted is never dropped or changed.
+  claim every method {
+    every id, stem in (old self).counted { @counted.get(id) == stem }
+  }
+
+pub fn Tally.new() -> Tally { Tally {} }
+
+fn Total.plus(self, stem: Stem) -> Total {
+  Total { stems: @stems + 1, volume: @volume + stem.volume }
+}
+
+// Counts the stems that haven't been counted yet.
+pub fn Tally.add(edit self, stems: [Stem]) {
+  // Every one of the stems is now counted, and nothing has been made up.
+  claim every stem in stems { @counted.has(stem.id) }
+  claim every id, stem in @counted { (old self).counted.has(id) or stems.has(stem) }
+
+  // Stems that come again change nothing.
+  claim if stems.all(stem => (old self).counted.has(stem.id)) { identical(self, old self) }
+
+  for stem in stems {
+    if @counted.has(stem.id) { continue }
+    @counted[stem.id] = stem
+    @total = @total.plus(stem)
+    @by_species[stem.species] = (@by_species.get(stem.species) else Total {}).plus(stem)
+  }
+}
+
+// What a file adds to a tally. `conflicts` are the repeats whose species or volume differs from
+// the one that counts.
+pub data News { stems: List<Stem>, conflicts: List<Stem> }
+
+pub fn Tally.news(self, stems: [Stem]) -> News {
+  // No uncounted stem is left out, and none is made up.
+  claim every stem in stems {
+    @counted.has(stem.id) or result.stems.any(new => new.id == stem.id)
+  }
+
+  claim every new in result.stems { stems.has(new) and not @counted.has(new.id) }
+
+  var unseen = Map<Text, Stem>(), conflicts = List<Stem>()
+  for stem in stems {
+    if (@counted.get(stem.id) else unseen.get(stem.id)) is some(first) {
+      if first != stem { conflicts.push(stem) }
+    } else {
+      unseen[stem.id] = stem
+    }
+  }
+
+  News { stems: unseen.values(), conflicts }
+}
