@@ -3,6 +3,7 @@
 //     stem,species,volume
 //     H1-0001,pine,0.412
 import csv
+import json { Json }
 
 pub type CubicMeters = Decimal(3)
 
@@ -15,6 +16,7 @@ pub type Label = Text where is_label(it), "can't be blank, or have a control cha
 pub data Stem { id: Label, species: Label, volume: StemVolume }
 
 pub Stem is csv.Csv { id as "stem" }
+pub Stem is Json
 
 // Why a file isn't a production file.
 pub data Unreadable { reason: Text }
