@@ -1,0 +1,108 @@
+// The client for the web service on a machine. README.md describes the protocol.
+import json { Json }
+import web
+
+// The SHA-256 of a file's contents.
+pub type Version = Text
+  where it.size == 64 and it.bytes.all(c => c is '0'..='9' | 'a'..='f'),
+    "must be a SHA-256 in lower-case hex"
+
+pub data ListedFile { name: Text, version: Version, size: Size }
+
+data Listing { files: List<ListedFile> }
+  where Set.of(files.map(file => file.name)).size == files.size, "a name is listed twice"
+
+Listing is Json
+
+pub type Problem =
+  | link(Text)  // The machine can't be reached for now, whatever it's asked.
+  | changed     // The file is gone, or is no longer the version that was asked for.
+  | bad_answer(Text)
+
+pub Problem is Shown {
+  fn text(self) -> LogLine {
+    match self {
+      :link(reason) => "the link failed: {reason}"
+      :changed => "the file has changed on the machine"
+      :bad_answer(reason) => "the machine's answer is wrong: {reason}"
+    }
+  }
+}
+
+// The bytes that one request got. They're good even if a problem cut the request short.
+pub data Piece { bytes: List<u8>, problem: Problem? }
+
+// One request ends after this many bytes or this much time, whichever comes first, so that its
+// bytes can be saved and another machine can have a turn.
+const max_piece_size = 1 << 20
+const max_piece_time = 1m
+
+pub type Service { api: web.Client }
+
+// `stall_timeout` limits each silence and not the whole call, so a slow link still gets through.
+pub fn at(url: Url, stall_timeout: Duration) -> Service {
+  Service { api: web.Client { site: web.site(url), timeout: stall_timeout } }
+}
+
+pub fn Service.list_files(self) -> List<ListedFile> fails Problem {
+  var body = List<u8>(), chunk = List<u8>()
+  {
+    var call = @api.open("/files", web.Request {})
+    while call.next(edit chunk) { body.extend(chunk) }
+  } catch result {
+    fail problem_of(result)
+  }
+
+  listing = json.decode<Listing>(body) catch e { fail Problem.bad_answer("{e}") }
+  listing.files
+}
+
+// Fetches the next bytes of this version of the file.
+pub fn Service.fetch(self, file: ListedFile, offset: Size) -> Piece {
+  require offset < file.size
+
+  var bytes = List<u8>()
+  @receive(file, offset, edit bytes) catch e {
+    problem = match e {
+      Problem(problem) => problem
+      web.SendResult(result) if result.status() is some(404 | 412) => Problem.changed
+      web.SendResult(result) => problem_of(result)
+    }
+
+    return Piece { bytes, problem }
+  }
+
+  Piece { bytes, problem: none }
+}
+
+fn Service.receive(self, file: ListedFile, offset: Size, edit bytes: List<u8>) {
+  wanted = min(file.size - offset, max_piece_size)
+  range = "bytes={offset}-{offset + wanted - 1}"
+  tag = "\"{file.version}\""
+  request = web.Request { headers: [("range", range), ("if-match", tag)], max_body: wanted }
+
+  var call = @api.open("/files/{file.name}", request), chunk = List<u8>()
+  if call.response.header("etag") != tag or not starts_at(call.response, offset) {
+    fail Problem.bad_answer("it isn't the version and range that were asked for")
+  }
+
+  deadline = Clock.monotonic() + max_piece_time
+  while Clock.monotonic() < deadline and call.next(edit chunk) { bytes.extend(chunk) }
+  if bytes.is_empty() { fail Problem.bad_answer("it has no bytes") }
+}
+
+fn starts_at(response: web.Response, offset: Size) -> Bool {
+  range = response.header("content-range") else return false
+  response.status == 206 and range.starts_with("bytes {offset}-")
+}
+
+fn problem_of(result: web.SendResult) -> Problem {
+  // A machine or a gateway that's busy should be left alone for a while.
+  if result.status() is some(429 | 502..=504) { return :link(result.describe()) }
+
+  match result {
+    :response(_) | :too_large(_, _) | :invalid(_) => :bad_answer(result.describe())
+    :truncated(_, _) | :not_sent(_) | :lost(_) | :timed_out | :canceled(_) =>
+      :link(result.describe())
+  }
+}
