@@ -28,6 +28,11 @@ fn is_label(text: Str) -> Bool {
 // Returns all of the file's stems, or fails if any row is wrong.
 pub fn parse(contents: [u8]) -> List<Stem> {
   text = contents.utf8() else fail Unreadable { reason: "it isn't UTF-8" }
+
+  // A machine may list a file while it's writing a row. If "0.412" were counted as "0.4", no later
+  // version could put that right.
+  if not text.ends_with("\n") { fail Unreadable { reason: "its last row isn't finished" } }
+
   csv.decode<Stem>(text, ',', csv.RecordOptions { trim_cells: true }) catch e {
     fail Unreadable { reason: "{e}" }
   }

@@ -9,7 +9,7 @@ test "each row is a stem" {
 }
 
 test "the order of columns, extra columns, spaces and line endings make no difference" {
-  expect parse("\u{feff}volume,operator,stem,species\r\n0.5,Ann, H1-1 ,pine")
+  expect parse("\u{feff}volume,operator,stem,species\r\n0.5,Ann, H1-1 ,pine\r\n")
     == [Stem { id: "H1-1", species: "pine", volume: 0.5 }]
 }
 
@@ -32,4 +32,8 @@ test "a file needs its header, and has to be text" {
   expect parse("") fails Unreadable { .. }
   expect parse("H1-1,pine,1\n") fails Unreadable { .. }
   expect parse([0xff]) fails Unreadable { reason: "it isn't UTF-8" }
+}
+
+test "a row that's still being written isn't counted" {
+  expect parse("{header}H1-1,pine,0.4") fails Unreadable { reason: "its last row isn't finished" }
 }
