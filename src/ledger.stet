@@ -3,23 +3,32 @@
 // one without the other. The totals aren't saved, but added up from the receipts at each start.
 import io
 import json { Json }
+import semaphore
 import ./production { Stem }
-import ./tally { Tally }
+import ./tally { News, Tally, Total }
 
 pub data Receipt {
   machine: Text,
   file: Text,
   version: Text,
-  stems: List<Stem>,  // only those that no earlier receipt has
+  stems: List<Stem> = [],
+  rejection: Text? = none,  // why nothing could be counted from this version
 }
 
 pub Receipt is Json { is_saved = true }
 
-pub type Ledger {
+// The version of a file that was collected last.
+pub data Collected { version: Text, rejection: Text? }
+
+pub port type Ledger {
   pub readonly tally: Tally = Tally.new(),
-  latest_versions: Map<(Text, Text), Text> = Map(),  // by machine and file
+  pub readonly files: Map<(Text, Text), Collected> = Map(),  // by machine and name
   receipt_count: Int = 0,
 }
+
+// The ledger that a worker's tasks share. They take turns to record, since a save lets others run.
+pub shared port Books = Ledger
+pub shared port RecordingTurn = semaphore.Semaphore
 
 pub data Damaged { receipt: Text, reason: Text }
 
@@ -27,15 +36,56 @@ pub Damaged is Shown {
   fn text(self) -> LogLine { "the ledger is damaged at {@receipt}: {@reason}" }
 }
 
-fn Ledger.apply(edit self, receipt: Receipt) {
+pub fn Ledger.has(self, machine: Text, file: Text, version: Str) -> Bool {
+  @files.get((machine, file))?.version == version
+}
+
+pub fn Ledger.total(self) -> Total { @tally.total }
+
+internal fn Ledger.news(self, stems: [Stem]) -> News { @tally.news(stems) }
+
+internal fn Ledger.next_number(self) -> Int { @receipt_count + 1 }
+
+internal fn Ledger.apply(edit self, receipt: Receipt) {
   @tally.add(receipt.stems)
-  @latest_versions[(receipt.machine, receipt.file)] = receipt.version
+  @files[(receipt.machine, receipt.file)] = Collected {
+    version: receipt.version,
+    rejection: receipt.rejection,
+  }
+
   @receipt_count += 1
+}
+
+// Saves the receipt, without the stems that earlier ones have, and then counts it.
+pub fn record(data: Path, receipt: Receipt) -> News {
+  // A stem is only taken as counted once its receipt is safely saved.
+  claim before Books.apply(applied) { last save_receipt(_, _, applied) returned _ }
+
+  semaphore.with_permit(RecordingTurn, () => {
+    news = Books.news(receipt.stems)
+    trimmed = Receipt { ..receipt, stems: news.stems }
+    save_receipt(data, Books.next_number(), trimmed)
+    Books.apply(trimmed)
+    news
+  })
+}
+
+fn save_receipt(data: Path, number: Int, receipt: Receipt) {
+  claim if succeeds { io.save_new returned _ }
+
+  io.save_new("{data}/ledger/{receipt_name(number)}", json.encode(receipt))
 }
 
 fn receipt_name(number: Int) -> Text { "{number.zero_pad(8)}.json" }
 
 fn receipt_number(name: Str) -> Int? { (try name.strip_suffix(".json")).to_int() }
+
+// Opens the ledger for the worker, which has to hold the folder's lock.
+pub fn open(data: Path) -> Ledger {
+  io.make_folders("{data}/ledger")
+  io.sync("{data}/ledger")  // The last run may have been killed before it synced a receipt's name.
+  load(data)
+}
 
 // Needs no lock, since receipts are saved in order and never change. It fails at one that's
 // missing or unreadable, because the totals would be too low without it.
