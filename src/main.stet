@@ -1,8 +1,15 @@
+// harvest sync --data FOLDER --machines FILE
 // harvest totals --data FOLDER
 import cli
+import client
 import io
+import settings
+import ./collector { Collector }
+import ./fleet
 import ./ledger
 import ./report
+import ./service
+import ./worker
 
 // Collects production files from forest machines, and counts each felled tree once.
 data Options {
@@ -11,21 +18,62 @@ data Options {
 }
 
 type Command =
-  | totals  // print the stems and cubic meters of each species, as CSV
+  | sync(Sync)  // collect the machines' files
+  | totals      // print the stems and cubic meters of each species, as CSV
+
+data Sync {
+  machines: cli.File,       // a JSON file with each machine's name and URL
+  timeout: Interval = 30s,  // give up on a link that's silent for this long
+}
+
+type Interval = Duration where it > 0s, "must be more than 0s"
 
 Options is cli.Cli { data as "--data FOLDER", command as "COMMAND" }
+Sync is cli.Cli { machines as "--machines FILE" }
 
+const not_all_collected: u8 = 1
+const bad_setting: u8 = 2
 const storage_failed: u8 = 3
 
+fn load_machines() -> List<fleet.Machine> {
+  settings.load(() => {
+    :sync(options) = cli.given<Options>().command else panic("only sync has machines")
+    fleet.read(options.machines.path())
+  })
+}
+
+fn sync(data: Path, options: Sync) -> u8 {
+  collectors = load_machines().map(
+    machine => Collector.new(data, machine.name, service.at(machine.url, options.timeout))
+  ) catch e {
+    return io.report(bad_setting, "harvest: {e}")
+  }
+
+  // The collectors log each failure themselves, with the machine's name.
+  with Http = client.new_pool(quiet: true) {
+    if worker.run(data, collectors) { 0 } else { not_all_collected }
+  }
+}
+
 fn print_totals(data: Path) -> u8 {
-  io.write_stdout(report.totals(ledger.load(data).tally))
+  books = ledger.load(data)
+  for (machine, name), file in books.files {
+    if file.rejection is some(reason) { Log.line("{machine}: {name} isn't counted: {reason}") }
+  }
+
+  io.write_stdout(report.totals(books.tally))
   0
 }
 
 fn main() -> u8 {
   options = cli.read<Options>("harvest") catch e { return cli.report(e) }
   data = options.data.path()
-  match options.command {
-    :totals => print_totals(data) catch e { io.report(storage_failed, "harvest: {e}") }
+  {
+    match options.command {
+      :sync(sync_options) => sync(data, sync_options)
+      :totals => print_totals(data)
+    }
+  } catch e {
+    io.report(storage_failed, "harvest: {e}")
   }
 }

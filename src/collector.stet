@@ -1,0 +1,93 @@
+// Brings the office up to date with one machine.
+import io
+import ./fleet
+import ./ledger { Books, Receipt }
+import ./partial
+import ./production
+import ./service { ListedFile, Problem, Service }
+
+pub type Collector { data: Path, pub readonly machine: Text, service: Service }
+
+// How one attempt to collect all of a machine's files went.
+pub data Visit {
+  has_failed_machine: Bool = false,  // It couldn't be reached or listed, which ended the visit.
+  has_failed_file: Bool = false,
+}
+
+pub fn Visit.is_complete(self) -> Bool { not @has_failed_machine and not @has_failed_file }
+
+pub fn Collector.new(data: Path, machine: Str, take service: Service) -> Collector {
+  Collector { data, machine, service }
+}
+
+fn Collector.partial_folder(self) -> Path { "{@data}/partial/{@machine}" }
+
+// Trouble with the machine is logged and returned. It only fails for trouble at the office.
+pub fn Collector.visit(edit self) -> Visit {
+  listed = @service.list_files() catch problem {
+    Log.line("{@machine}: can't list its files: {problem}")
+    return Visit { has_failed_machine: true }
+  }
+
+  wanted = listed.filter(file => not Books.has(@machine, file.name, file.version))
+  io.make_folders(@partial_folder())
+  partial.keep_only(@partial_folder(), Set.of(wanted.map(file => "{file.version}")))
+
+  var visit = Visit {}
+  for file in wanted {
+    @collect(file) catch Problem(problem) {
+      Log.line("{@machine}: can't get {file.name}: {problem}")
+      if problem is :link(_) { return Visit { ..visit, has_failed_machine: true } }
+      visit.has_failed_file = true
+    }
+  }
+
+  visit
+}
+
+fn Collector.collect(self, file: ListedFile) {
+  if not fleet.is_name(file.name) { fail Problem.bad_answer("that can't be a file's name") }
+
+  var download = partial.open(@partial_folder(), file.version)
+  while download.confirmed < file.size {
+    piece = @service.fetch(file, download.confirmed)
+    if not piece.bytes.is_empty() { download.append(piece.bytes) }
+    if piece.problem is some(problem) { fail problem }
+  }
+
+  contents = download.verified_contents() else {
+    partial.discard(@partial_folder(), file.version)
+    fail Problem.bad_answer("its bytes don't match its version")
+  }
+
+  @count(file, contents)
+  partial.discard(@partial_folder(), file.version)
+}
+
+// The copy is saved before the receipt, since a file that has a receipt is never fetched again.
+fn Collector.count(self, file: ListedFile, contents: [u8]) {
+  receipt = Receipt { machine: @machine, file: file.name, version: file.version }
+  stems = production.parse(contents) catch e {
+    @save_copy("rejected", file, contents)
+    _ = ledger.record(@data, Receipt { ..receipt, rejection: e.reason })
+    return Log.line("{@machine}: rejected {file.name}: {e.reason}")
+  }
+
+  @save_copy("files", file, contents)
+  news = ledger.record(@data, Receipt { ..receipt, stems })
+  total = Books.total()
+  Log.line(
+    "{@machine}: {file.name} has {news.stems.size} new, making {total.stems} stems and {total.volume} m3"
+  )
+  if news.conflicts.first() is some(first) {
+    Log.line(
+      "{@machine}: {file.name} disagrees about {news.conflicts.size} counted stems, such as {first.id}"
+    )
+  }
+}
+
+fn Collector.save_copy(self, shelf: Str, file: ListedFile, contents: [u8]) {
+  folder: Path = "{@data}/{shelf}/{@machine}"
+  io.make_folders(folder)
+  io.save("{folder}/{file.name}", contents)
+}

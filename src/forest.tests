@@ -1,0 +1,79 @@
+// Fake machines, and helpers that run the real main against them.
+import codec
+import json
+import sha256
+import server/scenarios { FakeResponse, PeerRequest, Peers, peer_address, run_command }
+import ./main
+
+pub data Fetch { machine: Text, file: Text, version: Text, offset: Int, at: Moment }
+
+pub shared data Forest {
+  files: Map<(Text, Text), Text> = Map(),  // by machine and name
+  piece_size: Int = 1 << 20,               // the most bytes in one answer
+  fetches: List<Fetch> = [],               // those that were answered with bytes
+}
+
+pub fn version_of(contents: Str) -> Text { codec.hex(sha256.sha256(contents)) }
+
+pub Forest is Peers {
+  fn respond(edit self, request: PeerRequest) -> FakeResponse {
+    match request.route {
+      ["GET", "files"] => @listing(request.peer)
+      ["GET", "files", name] => @bytes(request, name)
+      else => panic("the worker only reads")
+    }
+  }
+}
+
+fn Forest.listing(self, machine: Str) -> FakeResponse {
+  var entries = List<Text>()
+  for (owner, name), contents in @files {
+    if owner != machine { continue }
+    entry = json.object().put("name", name).put("version", version_of(contents))
+    entries.push(entry.put("size", contents.size).finish())
+  }
+
+  FakeResponse { body: json.object().raw_list("files", entries).finish() }
+}
+
+fn Forest.bytes(edit self, request: PeerRequest, name: Text) -> FakeResponse {
+  contents = @files.get((request.peer, name)) else return FakeResponse { status: 404 }
+  version = version_of(contents)
+  if request.header("if-match") != "\"{version}\"" { return FakeResponse { status: 412 } }
+
+  range = request.header("range") else panic("a fetch has a range")
+  offset = range.trim_prefix("bytes=").cut('-').0.to_int() else panic("a range has a start")
+  expect offset < contents.size
+  end = min(offset + @piece_size, contents.size)
+  @fetches.push(Fetch { machine: request.peer, file: name, version, offset, at: request.at })
+  FakeResponse {
+    status: 206,
+    headers: [
+      ("etag", "\"{version}\""),
+      ("content-range", "bytes {offset}-{end - 1}/{contents.size}"),
+    ],
+    binary_body: copy contents.bytes[offset..end],
+  }
+}
+
+// A production file of pines with these identifiers, of half a cubic meter each.
+pub fn pines(ids: Str) -> Text {
+  "stem,species,volume\n" + ids.words().map(id => "{id},pine,0.5\n").join("")
+}
+
+// Runs a scene at an office that has these machines.
+pub fn with_machines(names: [Str], scene: fn()) {
+  entries =
+    names.map(name => json.object().put("name", name).put("url", peer_address(name)).finish())
+  config = json.object().raw_list("machines", entries).finish()
+  scenarios.run(main.main, autostart: false, files: [("machines.json", config)], scene)
+}
+
+pub const sync_once = "sync --data data --machines machines.json"
+
+// The last row of the totals, without its empty first cell.
+pub fn grand_total() -> Text {
+  run = run_command("totals --data data")
+  expect run.exit_code == 0
+  copy (run.stdout.lines().last() else panic("there's a total")).trim_prefix(",")
+}
