@@ -6,12 +6,18 @@ import ./partial
 import ./production
 import ./service { ListedFile, Problem, Service }
 
-pub type Collector { data: Path, pub readonly machine: Text, service: Service }
+pub type Collector {
+  data: Path,
+  pub readonly machine: Text,
+  service: Service,
+  setbacks: Map<Text, Int> = Map(),  // for each file, the tries that got nowhere
+}
 
 // How one attempt to collect all of a machine's files went.
 pub data Visit {
   has_failed_machine: Bool = false,  // It couldn't be reached or listed, which ended the visit.
   has_failed_file: Bool = false,
+  bytes_saved: Int = 0,
 }
 
 pub fn Visit.is_complete(self) -> Bool { not @has_failed_machine and not @has_failed_file }
@@ -33,25 +39,34 @@ pub fn Collector.visit(edit self) -> Visit {
   io.make_folders(@partial_folder())
   partial.keep_only(@partial_folder(), Set.of(wanted.map(file => "{file.version}")))
 
+  // Troublesome files go last, so that one that always breaks the link can't hold up the rest.
   var visit = Visit {}
-  for file in wanted {
-    @collect(file) catch Problem(problem) {
+  for file in wanted.sorted_by(file => @setbacks.get(file.name) else 0) {
+    saved_before = visit.bytes_saved
+    @collect(file, edit visit) catch Problem(problem) {
       Log.line("{@machine}: can't get {file.name}: {problem}")
+      is_only_interrupted = problem is :link(_) and visit.bytes_saved > saved_before
+      if not is_only_interrupted { @setbacks.increment(file.name) }
       if problem is :link(_) { return Visit { ..visit, has_failed_machine: true } }
       visit.has_failed_file = true
     }
   }
 
+  if visit.is_complete() { @setbacks.clear() }
   visit
 }
 
-fn Collector.collect(self, file: ListedFile) {
+fn Collector.collect(self, file: ListedFile, edit visit: Visit) {
   if not fleet.is_name(file.name) { fail Problem.bad_answer("that can't be a file's name") }
 
   var download = partial.open(@partial_folder(), file.version)
   while download.confirmed < file.size {
     piece = @service.fetch(file, download.confirmed)
-    if not piece.bytes.is_empty() { download.append(piece.bytes) }
+    if not piece.bytes.is_empty() {
+      download.append(piece.bytes)
+      visit.bytes_saved += piece.bytes.size
+    }
+
     if piece.problem is some(problem) { fail problem }
   }
 

@@ -1,4 +1,6 @@
-import server/scenarios { Peers, read_file, run_command, write_file }
+import server/scenarios {
+  Peers, checkpoint, power_loss, read_file, run_command, set_peer, write_file,
+}
 import ./forest { Forest, grand_total, pines, sync_once, version_of, with_machines }
 
 with scenarios, Peers = Forest {}
@@ -67,5 +69,76 @@ test "a wrong list of machines is refused" {
       ),
     )
     expect run_command(sync_once).exit_code == 2
+  })
+}
+
+// Leaves the office with the first 40 bytes of a file of 56, which hold one whole stem.
+fn interrupt_download() {
+  Peers.files[("north", "a.csv")] = pines("N1 N2 N3")
+  Peers.piece_size = 20
+  Peers.max_fetches = 2
+  expect run_command(sync_once).exit_code == 1
+  expect grand_total() == "0,0.000"
+  Peers.max_fetches = none
+}
+
+test "an interrupted download isn't counted, and the next run resumes it" {
+  with_machines(["north"], () => {
+    interrupt_download()
+    power_loss()
+    expect run_command(sync_once).exit_code == 0
+    expect Peers.fetches.map(fetch => fetch.offset) == [0, 20, 40]
+    expect grand_total() == "3,1.500"
+  })
+}
+
+test "if the file has changed in the meantime, the partial copy is thrown away" {
+  with_machines(["north"], () => {
+    interrupt_download()
+    changed = each(pines("N7 N8 N9"), pines("N1 N2 N3 N4"), pines("N5"))
+    Peers.files[("north", "a.csv")] = changed
+    expect run_command(sync_once).exit_code == 0
+    expect Peers.fetches[2].offset == 0
+    expect read_file("data/files/north/a.csv") == changed
+    expect grand_total().starts_with("{changed.count("pine")},")
+    expect read_file("data/partial/north/{version_of(pines("N1 N2 N3"))}.part") is none
+  })
+}
+
+test "bytes that don't match the version are never counted" {
+  with_machines(["north"], () => {
+    Peers.files[("north", "a.csv")] = pines("N1 N2")
+    Peers.piece_size = 20
+    Peers.garbles = true
+    expect run_command(sync_once).exit_code == 1
+    expect grand_total() == "0,0.000" and read_file("data/rejected/north/a.csv") is none
+
+    Peers.garbles = false
+    expect run_command(sync_once).exit_code == 0 and grand_total() == "2,1.000"
+  })
+}
+
+test "a file that always fails doesn't hold up the machine's others" {
+  with_machines(["north"], () => {
+    Peers.files[("north", "a.csv")] = pines("N1 N2")
+    Peers.files[("north", "b.csv")] = pines("N3")
+    status = each(0, 404, 500, 503)
+    Peers.broken_files["a.csv"] = status
+    expect run_command(sync_once).exit_code == 1 and grand_total() == "1,0.500"
+  })
+}
+
+test "a stalled link times out, and is tried five times with growing delays" {
+  with_machines(["north"], () => {
+    set_peer("north", :stall)
+    since = checkpoint()
+    expect run_command("{sync_once} --timeout 10s").exit_code == 1
+
+    calls = since.outgoing_calls("GET /files")
+    expect calls.size == 5
+    for index, longest in [2_000, 4_000, 8_000, 16_000] {
+      waited = calls[index + 1].at - calls[index].at - 10_000
+      expect longest / 2 <= waited <= longest + 100
+    }
   })
 }

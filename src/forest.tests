@@ -9,8 +9,11 @@ pub data Fetch { machine: Text, file: Text, version: Text, offset: Int, at: Mome
 
 pub shared data Forest {
   files: Map<(Text, Text), Text> = Map(),  // by machine and name
-  piece_size: Int = 1 << 20,               // the most bytes in one answer
-  fetches: List<Fetch> = [],               // those that were answered with bytes
+  piece_size: Int = 1 << 20,  // the most bytes in one answer
+  max_fetches: Int? = none,  // After this many, the link drops each request for bytes.
+  broken_files: Map<Text, Int> = Map(),  // the status that each gets, or 0 to drop the link
+  garbles: Bool = false,  // The first byte of each answer is wrong.
+  fetches: List<Fetch> = [],  // those that were answered with bytes
 }
 
 pub fn version_of(contents: Str) -> Text { codec.hex(sha256.sha256(contents)) }
@@ -37,6 +40,8 @@ fn Forest.listing(self, machine: Str) -> FakeResponse {
 }
 
 fn Forest.bytes(edit self, request: PeerRequest, name: Text) -> FakeResponse {
+  if @broken_files.get(name) is some(status) { return FakeResponse { status } }
+  if @fetches.size == @max_fetches { return FakeResponse { status: 0 } }
   contents = @files.get((request.peer, name)) else return FakeResponse { status: 404 }
   version = version_of(contents)
   if request.header("if-match") != "\"{version}\"" { return FakeResponse { status: 412 } }
@@ -46,13 +51,15 @@ fn Forest.bytes(edit self, request: PeerRequest, name: Text) -> FakeResponse {
   expect offset < contents.size
   end = min(offset + @piece_size, contents.size)
   @fetches.push(Fetch { machine: request.peer, file: name, version, offset, at: request.at })
+  var body = copy contents.bytes[offset..end]
+  if @garbles { body[0] ^= 1 }
   FakeResponse {
     status: 206,
     headers: [
       ("etag", "\"{version}\""),
       ("content-range", "bytes {offset}-{end - 1}/{contents.size}"),
     ],
-    binary_body: copy contents.bytes[offset..end],
+    binary_body: body,
   }
 }
 

@@ -1,9 +1,11 @@
 // Runs a collector for each machine, all at once.
+import backoff
 import io
 import semaphore
 import tasks
 import ./collector { Collector }
 import ./ledger { Books, RecordingTurn }
+import ./retries { Retries }
 
 pub data AlreadyRunning {}
 
@@ -21,4 +23,20 @@ pub fn run(data: Path, take collectors: List<Collector>) -> Bool {
   }
 }
 
-fn tend(take collector: Collector) -> Bool { collector.visit().is_complete() }
+// Returns false if it gave up on the machine.
+fn tend(take collector: Collector) -> Bool {
+  var retries = Retries.new()
+  loop {
+    visit = collector.visit()
+    if visit.is_complete() { return true }
+
+    retries.note(visit)
+    if retries.are_used_up() {
+      Log.line("{collector.machine}: giving up for this run")
+      return false
+    }
+
+    delay = backoff.with_jitter(retries.delay(), Random.below(1_000_000))
+    if tasks.sleep(delay) is not :woke { return false }
+  }
+}
