@@ -1,10 +1,15 @@
 // Brings the office up to date with one machine.
 import io
+import semaphore
 import ./fleet
 import ./ledger { Books, Receipt }
 import ./partial
 import ./production
 import ./service { ListedFile, Problem, Service }
+
+// A machine holds a slot for one request, and then goes to the back of the line. Listings need
+// none, so a machine that's out of reach never takes one.
+pub shared port DownloadSlots = semaphore.Semaphore
 
 pub type Collector {
   data: Path,
@@ -61,7 +66,7 @@ fn Collector.collect(self, file: ListedFile, edit visit: Visit) {
 
   var download = partial.open(@partial_folder(), file.version)
   while download.confirmed < file.size {
-    piece = @service.fetch(file, download.confirmed)
+    piece = semaphore.with_permit(DownloadSlots, () => @service.fetch(file, download.confirmed))
     if not piece.bytes.is_empty() {
       download.append(piece.bytes)
       visit.bytes_saved += piece.bytes.size

@@ -23,9 +23,11 @@ type Command =
 
 data Sync {
   machines: cli.File,       // a JSON file with each machine's name and URL
+  slots: Slots = 4,         // download from this many machines at once
   timeout: Interval = 30s,  // give up on a link that's silent for this long
 }
 
+type Slots = Size where it >= 1
 type Interval = Duration where it > 0s, "must be more than 0s"
 
 Options is cli.Cli { data as "--data FOLDER", command as "COMMAND" }
@@ -51,7 +53,7 @@ fn sync(data: Path, options: Sync) -> u8 {
 
   // The collectors log each failure themselves, with the machine's name.
   with Http = client.new_pool(quiet: true) {
-    if worker.run(data, collectors) { 0 } else { not_all_collected }
+    if worker.run(data, collectors, options.slots) { 0 } else { not_all_collected }
   }
 }
 

@@ -3,7 +3,7 @@ import backoff
 import io
 import semaphore
 import tasks
-import ./collector { Collector }
+import ./collector { Collector, DownloadSlots }
 import ./ledger { Books, RecordingTurn }
 import ./retries { Retries }
 
@@ -14,11 +14,13 @@ pub AlreadyRunning is Shown {
 }
 
 // Returns whether every machine's files were collected.
-pub fn run(data: Path, take collectors: List<Collector>) -> Bool {
+pub fn run(data: Path, take collectors: List<Collector>, slots: Size) -> Bool {
   io.make_folders(data)
   _lock = io.lock("{data}/", 0s) catch io.Error { reason: :busy, .. } { fail AlreadyRunning {} }
 
-  with Books = ledger.open(data), RecordingTurn = semaphore.Semaphore.new(1) {
+  with Books = ledger.open(data),
+      RecordingTurn = semaphore.Semaphore.new(1),
+      DownloadSlots = semaphore.Semaphore.new(slots) {
     tasks.map(collectors, each_one => tend(each_one)).all(is_complete => is_complete)
   }
 }

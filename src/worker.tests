@@ -1,0 +1,55 @@
+import server/scenarios {
+  Behavior, Peers, becomes_true, read_file, run_command, set_peer, set_peer_behavior, start_command,
+  wait,
+}
+import ./forest { Forest, grand_total, pines, sync_once, with_machines }
+
+with scenarios, Peers = Forest {}
+
+test "machines download at once, up to the number of slots, and take turns" {
+  names: [Str] = ["a", "b", "c", "d"]
+  with_machines(names, () => {
+    Peers.piece_size = 20
+    for name in names {
+      Peers.files[(name, "day.csv")] = pines("{name}1 {name}2 {name}3")
+      set_peer_behavior(name, Behavior { path: "/files/day.csv", delay: 10s })
+    }
+
+    expect run_command("{sync_once} --slots 2").exit_code == 0
+    expect grand_total() == "12,6.000"
+
+    // Each answer takes ten seconds, so those that are closer than that overlapped.
+    fetches = copy Peers.fetches
+    for fetch in fetches {
+      expect fetches.count(other => -9s < other.at - fetch.at < 9s) == 2
+    }
+
+    expect fetches.map(fetch => fetch.offset).is_sorted()
+  })
+}
+
+test "a stalled machine doesn't keep the only slot from the others" {
+  with_machines(["north", "south"], () => {
+    Peers.files[("north", "a.csv")] = pines("N1")
+    Peers.files[("south", "a.csv")] = pines("S1 S2")
+    Peers.piece_size = 30
+    path = each("/files", "/files/a.csv")
+    set_peer_behavior("north", Behavior { path, response: :stall })
+
+    worker = start_command("{sync_once} --slots 1 --timeout 10s")
+    expect becomes_true(25s, () => read_file("data/files/south/a.csv") is not none)
+    expect worker.wait_for_exit(5m) == 1 and grand_total() == "2,1.000"
+  })
+}
+
+test "a second worker on the same folder is refused" {
+  with_machines(["north"], () => {
+    Peers.files[("north", "a.csv")] = pines("N1")
+    set_peer("north", :slow(5s))
+    first = start_command(sync_once)
+    wait(1s)
+    second = run_command(sync_once)
+    expect second.exit_code == 3 and second.stderr.contains("another worker")
+    expect first.wait_for_exit(1m) == 0 and grand_total() == "1,0.500"
+  })
+}
