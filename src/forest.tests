@@ -76,7 +76,8 @@ pub fn with_machines(names: [Str], scene: fn()) {
   scenarios.run(main.main, autostart: false, files: [("machines.json", config)], scene)
 }
 
-pub const sync_once = "sync --data data --machines machines.json"
+pub const sync_forever = "sync --data data --machines machines.json"
+pub const sync_once = "{sync_forever} --once"
 
 // The last row of the totals, without its empty first cell.
 pub fn grand_total() -> Text {

@@ -1,4 +1,4 @@
-// harvest sync --data FOLDER --machines FILE
+// harvest sync --data FOLDER --machines FILE [--once]
 // harvest totals --data FOLDER
 import cli
 import client
@@ -23,6 +23,8 @@ type Command =
 
 data Sync {
   machines: cli.File,       // a JSON file with each machine's name and URL
+  once: Bool,               // exit when every machine is collected, or has been given up on
+  interval: Interval = 5m,  // ask a machine for new files this often
   slots: Slots = 4,         // download from this many machines at once
   timeout: Interval = 30s,  // give up on a link that's silent for this long
 }
@@ -51,9 +53,11 @@ fn sync(data: Path, options: Sync) -> u8 {
     return io.report(bad_setting, "harvest: {e}")
   }
 
+  schedule: worker.Schedule = if options.once { :once } else { :polling(options.interval) }
+
   // The collectors log each failure themselves, with the machine's name.
   with Http = client.new_pool(quiet: true) {
-    if worker.run(data, collectors, options.slots) { 0 } else { not_all_collected }
+    if worker.run(data, collectors, options.slots, schedule) { 0 } else { not_all_collected }
   }
 }
 

@@ -7,6 +7,8 @@ import ./collector { Collector, DownloadSlots }
 import ./ledger { Books, RecordingTurn }
 import ./retries { Retries }
 
+pub type Schedule = once | polling(interval: Duration)
+
 pub data AlreadyRunning {}
 
 pub AlreadyRunning is Shown {
@@ -14,31 +16,33 @@ pub AlreadyRunning is Shown {
 }
 
 // Returns whether every machine's files were collected.
-pub fn run(data: Path, take collectors: List<Collector>, slots: Size) -> Bool {
+pub fn run(data: Path, take collectors: List<Collector>, slots: Size, schedule: Schedule) -> Bool {
   io.make_folders(data)
   _lock = io.lock("{data}/", 0s) catch io.Error { reason: :busy, .. } { fail AlreadyRunning {} }
 
   with Books = ledger.open(data),
       RecordingTurn = semaphore.Semaphore.new(1),
       DownloadSlots = semaphore.Semaphore.new(slots) {
-    tasks.map(collectors, each_one => tend(each_one)).all(is_complete => is_complete)
+    tasks.map(collectors, each_one => tend(each_one, schedule)).all(is_complete => is_complete)
   }
 }
 
-// Returns false if it gave up on the machine.
-fn tend(take collector: Collector) -> Bool {
+// Returns true if it collected all of the machine's files, in a run that's meant to end then.
+fn tend(take collector: Collector, schedule: Schedule) -> Bool {
   var retries = Retries.new()
   loop {
     visit = collector.visit()
-    if visit.is_complete() { return true }
-
     retries.note(visit)
-    if retries.are_used_up() {
-      Log.line("{collector.machine}: giving up for this run")
-      return false
+    pause = match schedule {
+      :once if visit.is_complete() => return true
+      :once if retries.are_used_up() => {
+        Log.line("{collector.machine}: giving up for this run")
+        return false
+      }
+      :polling(interval) if visit.is_complete() => interval
+      :once | :polling(_) => backoff.with_jitter(retries.delay(), Random.below(1_000_000))
     }
 
-    delay = backoff.with_jitter(retries.delay(), Random.below(1_000_000))
-    if tasks.sleep(delay) is not :woke { return false }
+    if tasks.sleep(pause) is not :woke { return false }
   }
 }

@@ -1,8 +1,8 @@
 import server/scenarios {
-  Behavior, Peers, becomes_true, read_file, run_command, set_peer, set_peer_behavior, start_command,
-  wait,
+  Behavior, Peers, becomes_true, checkpoint, read_file, run_command, set_peer, set_peer_behavior,
+  start_command, wait,
 }
-import ./forest { Forest, grand_total, pines, sync_once, with_machines }
+import ./forest { Forest, grand_total, pines, sync_forever, sync_once, with_machines }
 
 with scenarios, Peers = Forest {}
 
@@ -51,5 +51,51 @@ test "a second worker on the same folder is refused" {
     second = run_command(sync_once)
     expect second.exit_code == 3 and second.stderr.contains("another worker")
     expect first.wait_for_exit(1m) == 0 and grand_total() == "1,0.500"
+  })
+}
+
+test "it keeps polling, and the totals can be read as they grow" {
+  with_machines(["north"], () => {
+    Peers.files[("north", "a.csv")] = pines("N1")
+    since = checkpoint()
+    worker = start_command("{sync_forever} --interval 1m")
+    wait(30s)
+    expect grand_total() == "1,0.500"
+
+    Peers.files[("north", "a.csv")] = pines("N1 N2")
+    wait(2m)
+    expect grand_total() == "2,1.000" and Peers.fetches.size == 2
+    expect since.outgoing_calls("GET /files").size == 3 + Peers.fetches.size
+    expect worker.stderr().contains("making 2 stems and 1.000 m3")
+    worker.signal(:kill)
+  })
+}
+
+test "it never gives up on a machine that's out of coverage" {
+  with_machines(["north"], () => {
+    Peers.files[("north", "a.csv")] = pines("N1")
+    set_peer("north", :down)
+    worker = start_command(sync_forever)
+    wait(3h)
+    set_peer("north", :ok)
+    wait(5m + 1s)
+    expect grand_total() == "1,0.500"
+    worker.signal(:kill)
+  })
+}
+
+test "a file that changes between two pieces is started over" {
+  with_machines(["north"], () => {
+    Peers.files[("north", "a.csv")] = pines("N1 N2 N3")
+    Peers.piece_size = 40
+    set_peer("north", :slow(5s))
+    worker = start_command(sync_once)
+    expect becomes_true(1m, () => Peers.fetches.size == 1)
+
+    Peers.files[("north", "a.csv")] = pines("N7 N8 N9")
+    expect worker.wait_for_exit(5m) == 0
+    expect Peers.fetches.map(fetch => fetch.offset) == [0, 0, 40]
+    expect read_file("data/files/north/a.csv") == pines("N7 N8 N9")
+    expect grand_total() == "3,1.500"
   })
 }
