@@ -1,6 +1,7 @@
 // Brings the office up to date with one machine.
 import io
 import semaphore
+import tasks
 import ./fleet
 import ./ledger { Books, Receipt }
 import ./partial
@@ -27,28 +28,36 @@ pub data Visit {
 
 pub fn Visit.is_complete(self) -> Bool { not @has_failed_machine and not @has_failed_file }
 
+// The worker was told to stop, and what it had received is saved.
+pub data Stopped {}
+
 pub fn Collector.new(data: Path, machine: Str, take service: Service) -> Collector {
   Collector { data, machine, service }
 }
 
 fn Collector.partial_folder(self) -> Path { "{@data}/partial/{@machine}" }
 
-// Trouble with the machine is logged and returned. It only fails for trouble at the office.
+// Trouble with the machine is logged and returned. It only fails for trouble at the office,
+// or a stop. A stop ends the waits for the network, but never work on the disk.
 pub fn Collector.visit(edit self) -> Visit {
   listed = @service.list_files() catch problem {
+    if tasks.is_canceled() { fail Stopped {} }
     Log.line("{@machine}: can't list its files: {problem}")
     return Visit { has_failed_machine: true }
   }
 
   wanted = listed.filter(file => not Books.has(@machine, file.name, file.version))
-  io.make_folders(@partial_folder())
-  partial.keep_only(@partial_folder(), Set.of(wanted.map(file => "{file.version}")))
+  tasks.uncanceled(forever, () => {
+    io.make_folders(@partial_folder())
+    partial.keep_only(@partial_folder(), Set.of(wanted.map(file => "{file.version}")))
+  })
 
   // Troublesome files go last, so that one that always breaks the link can't hold up the rest.
   var visit = Visit {}
   for file in wanted.sorted_by(file => @setbacks.get(file.name) else 0) {
     saved_before = visit.bytes_saved
     @collect(file, edit visit) catch Problem(problem) {
+      if tasks.is_canceled() { fail Stopped {} }
       Log.line("{@machine}: can't get {file.name}: {problem}")
       is_only_interrupted = problem is :link(_) and visit.bytes_saved > saved_before
       if not is_only_interrupted { @setbacks.increment(file.name) }
@@ -64,17 +73,27 @@ pub fn Collector.visit(edit self) -> Visit {
 fn Collector.collect(self, file: ListedFile, edit visit: Visit) {
   if not fleet.is_name(file.name) { fail Problem.bad_answer("that can't be a file's name") }
 
-  var download = partial.open(@partial_folder(), file.version)
+  var download = tasks.uncanceled(forever, () => partial.open(@partial_folder(), file.version))
   while download.confirmed < file.size {
-    piece = semaphore.with_permit(DownloadSlots, () => @service.fetch(file, download.confirmed))
+    piece = semaphore.with_permit(
+      DownloadSlots,
+      () => @service.fetch(file, download.confirmed),
+    ) catch _ {
+      fail Stopped {}
+    }
+
     if not piece.bytes.is_empty() {
-      download.append(piece.bytes)
+      tasks.uncanceled(forever, () => download.append(piece.bytes))
       visit.bytes_saved += piece.bytes.size
     }
 
     if piece.problem is some(problem) { fail problem }
   }
 
+  tasks.uncanceled(forever, () => @finish(file, download))
+}
+
+fn Collector.finish(self, file: ListedFile, download: partial.Partial) {
   contents = download.verified_contents() else {
     partial.discard(@partial_folder(), file.version)
     fail Problem.bad_answer("its bytes don't match its version")

@@ -2,8 +2,9 @@
 import backoff
 import io
 import semaphore
+import sockets
 import tasks
-import ./collector { Collector, DownloadSlots }
+import ./collector { Collector, DownloadSlots, Stopped }
 import ./ledger { Books, RecordingTurn }
 import ./retries { Retries }
 
@@ -15,7 +16,10 @@ pub AlreadyRunning is Shown {
   fn text(self) -> LogLine { "another worker is using the data folder" }
 }
 
-// Returns whether every machine's files were collected.
+// After a signal there's only saving left to do, so this is for a disk that hangs.
+const time_to_stop = 30s
+
+// Returns false if a single run ended without all of the machines' files.
 pub fn run(data: Path, take collectors: List<Collector>, slots: Size, schedule: Schedule) -> Bool {
   io.make_folders(data)
   _lock = io.lock("{data}/", 0s) catch io.Error { reason: :busy, .. } { fail AlreadyRunning {} }
@@ -23,7 +27,12 @@ pub fn run(data: Path, take collectors: List<Collector>, slots: Size, schedule: 
   with Books = ledger.open(data),
       RecordingTurn = semaphore.Semaphore.new(1),
       DownloadSlots = semaphore.Semaphore.new(slots) {
-    tasks.map(collectors, each_one => tend(each_one, schedule)).all(is_complete => is_complete)
+    (results, signal) = sockets.until_signal([:term, :int, :hup], time_to_stop, () => {
+      tasks.map(collectors, collector => tend(collector, schedule))
+    })
+
+    if signal is not none { Log.line("stopped, with all progress saved") }
+    schedule is :polling(_) or results.all(is_complete => is_complete)
   }
 }
 
@@ -31,7 +40,7 @@ pub fn run(data: Path, take collectors: List<Collector>, slots: Size, schedule: 
 fn tend(take collector: Collector, schedule: Schedule) -> Bool {
   var retries = Retries.new()
   loop {
-    visit = collector.visit()
+    visit = collector.visit() catch Stopped(_) { return false }
     retries.note(visit)
     pause = match schedule {
       :once if visit.is_complete() => return true

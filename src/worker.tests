@@ -1,6 +1,6 @@
 import server/scenarios {
-  Behavior, Peers, becomes_true, checkpoint, read_file, run_command, set_peer, set_peer_behavior,
-  start_command, wait,
+  Behavior, Peers, becomes_true, checkpoint, power_loss, read_file, run_command, set_peer,
+  set_peer_behavior, start_command, wait,
 }
 import ./forest { Forest, grand_total, pines, sync_forever, sync_once, with_machines }
 
@@ -97,5 +97,37 @@ test "a file that changes between two pieces is started over" {
     expect Peers.fetches.map(fetch => fetch.offset) == [0, 0, 40]
     expect read_file("data/files/north/a.csv") == pines("N7 N8 N9")
     expect grand_total() == "3,1.500"
+  })
+}
+
+test "a stop in the middle of an answer saves the bytes that have come" {
+  with_machines(["north", "south"], () => {
+    contents = pines("N1 N2 N3 N4 N5 N6 N7 N8 N9")
+    for name in ["north", "south"] {
+      Peers.files[(name, "a.csv")] = contents
+      set_peer_behavior(name, Behavior { path: "/files/a.csv", send_duration: 40s }, optional: true)
+    }
+
+    // One machine is sending, and the other is waiting for the slot.
+    worker = start_command("{sync_forever} --slots 1")
+    wait(35s)
+    worker.signal(each(:term, :int, :hup))
+    expect worker.wait_for_exit(1s) == 0
+    expect worker.stderr() == "stopped, with all progress saved\n"
+    expect grand_total() == "0,0.000" and Peers.fetches.size == 1
+
+    power_loss()
+    expect run_command(sync_once).exit_code == 0 and grand_total() == "9,4.500"
+    expect Peers.fetches.count(fetch => fetch.offset > contents.size / 2) == 1
+  })
+}
+
+test "a single run that's stopped says that it isn't complete" {
+  with_machines(["north"], () => {
+    set_peer("north", each(:stall, :down))
+    worker = start_command(sync_once)
+    wait(5s)
+    worker.signal(:term)
+    expect worker.wait_for_exit(1s) == 1
   })
 }
