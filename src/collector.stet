@@ -7,6 +7,7 @@ import ./ledger { Books, Receipt }
 import ./partial
 import ./production
 import ./service { ListedFile, Problem, Service }
+import ./tally { News, Total }
 
 // A machine holds a slot for one request, and then goes to the back of the line. Listings need
 // none, so a machine that's out of reach never takes one.
@@ -94,6 +95,15 @@ fn Collector.collect(self, file: ListedFile, edit visit: Visit) {
 }
 
 fn Collector.finish(self, file: ListedFile, download: partial.Partial) {
+  // Only verified bytes are counted, and they're only thrown away once that's done.
+  claim before Collector.count(_, _, counted) {
+    last partial.Partial.verified_contents returned some(verified) and counted == verified
+  }
+
+  claim before partial.discard(_, _) {
+    Collector.count returned _ or partial.Partial.verified_contents returned none
+  }
+
   contents = download.verified_contents() else {
     partial.discard(@partial_folder(), file.version)
     fail Problem.bad_answer("its bytes don't match its version")
@@ -103,8 +113,17 @@ fn Collector.finish(self, file: ListedFile, download: partial.Partial) {
   partial.discard(@partial_folder(), file.version)
 }
 
-// The copy is saved before the receipt, since a file that has a receipt is never fetched again.
 fn Collector.count(self, file: ListedFile, contents: [u8]) {
+  // The copy is saved first, since a file that has a receipt is never fetched again.
+  claim before ledger.record(_, _) { Collector.save_copy(_, _, _, contents) returned _ }
+
+  // Every stem that was read from the file is passed on to the ledger.
+  claim before ledger.record(_, recorded) {
+    every production.parse(_) returned parsed { recorded.stems == parsed }
+  }
+
+  claim if succeeds { ledger.record returned _ }
+
   receipt = Receipt { machine: @machine, file: file.name, version: file.version }
   stems = production.parse(contents) catch e {
     @save_copy("rejected", file, contents)
@@ -114,14 +133,15 @@ fn Collector.count(self, file: ListedFile, contents: [u8]) {
 
   @save_copy("files", file, contents)
   news = ledger.record(@data, Receipt { ..receipt, stems })
-  total = Books.total()
-  Log.line(
-    "{@machine}: {file.name} has {news.stems.size} new, making {total.stems} stems and {total.volume} m3"
-  )
+  @log_news(file.name, news)
+}
+
+fn Collector.log_news(self, name: Str, news: News) {
+  Total { stems, volume } = Books.total()
+  Log.line("{@machine}: {name} has {news.stems.size} new, making {stems} stems and {volume} m3")
   if news.conflicts.first() is some(first) {
-    Log.line(
-      "{@machine}: {file.name} disagrees about {news.conflicts.size} counted stems, such as {first.id}"
-    )
+    count = news.conflicts.size
+    Log.line("{@machine}: {name} disagrees about {count} of the counted stems, such as {first.id}")
   }
 }
 
