@@ -1,0 +1,103 @@
+#!/usr/bin/env python3
+"""Runs the built program, $PROGRAM, against fake machines on real sockets."""
+import json
+import os
+import signal
+import subprocess
+import sys
+import threading
+import time
+from pathlib import Path
+
+sys.dont_write_bytecode = True
+from machine import Machine
+
+PROGRAM = os.environ["PROGRAM"]
+
+
+def start_machine(name, files):
+    Path(name).mkdir()
+    for file, ids in files.items():
+        rows = "".join(f"{name}-{number},pine,0.125\n" for number in ids)
+        Path(name, file).write_text("stem,species,volume\n" + rows)
+    machine = Machine(name, 0)
+    threading.Thread(target=machine.serve_forever, daemon=True).start()
+    return machine
+
+
+def sync_command(data, machines):
+    entries = [
+        {"name": machine.folder.name, "url": f"http://127.0.0.1:{machine.server_port}"}
+        for machine in machines
+    ]
+    Path(f"{data}.json").write_text(json.dumps({"machines": entries}))
+    return [PROGRAM, "sync", "--data", data, "--machines", f"{data}.json"]
+
+
+def run(command):
+    done = subprocess.run(command, capture_output=True, text=True, timeout=120)
+    assert done.returncode == 0, done.stderr
+    return done.stdout
+
+
+def expect_stems(data, count):
+    last_row = run([PROGRAM, "totals", "--data", data]).splitlines()[-1]
+    assert last_row == f",{count},{count / 8:.3f}", last_row
+
+
+def wait_until(condition):
+    deadline = time.monotonic() + 60
+    while not condition():
+        assert time.monotonic() < deadline, "it never happened"
+        time.sleep(0.01)
+
+
+def test_a_link_that_keeps_breaking():
+    machine = start_machine("cut", {"a.csv": range(120)})
+    machine.cut_after = 1000
+    run(sync_command("cut-data", [machine]) + ["--once"])
+    assert machine.offsets == [0, 1000, 2000], machine.offsets
+    expect_stems("cut-data", 120)
+
+
+def test_a_stop_during_a_stall():
+    machine = start_machine("stalled", {"a.csv": range(100)})
+    machine.cut_after, machine.stall = 777, threading.Event()
+    command = sync_command("stalled-data", [machine])
+    worker = subprocess.Popen(command, stderr=subprocess.DEVNULL)
+    try:
+        wait_until(lambda: machine.offsets)
+        time.sleep(2)  # Nothing outside the worker shows when it has read those bytes.
+        worker.send_signal(signal.SIGTERM)
+        assert worker.wait(20) == 0
+    finally:
+        worker.kill()
+    expect_stems("stalled-data", 0)
+
+    machine.cut_after = None
+    machine.stall.set()
+    run(command + ["--once"])
+    assert machine.offsets == [0, 777], machine.offsets
+    expect_stems("stalled-data", 100)
+
+
+def test_a_million_stems_with_a_kill_midway():
+    files = {"1.csv": range(60_000), "2.csv": range(50_000, 100_000)}
+    machines = [start_machine(f"machine{number}", files) for number in range(10)]
+    command = sync_command("large-data", machines) + ["--once"]
+    worker = subprocess.Popen(command, stderr=subprocess.DEVNULL)
+    try:
+        wait_until(Path("large-data/ledger/00000003.json").exists)
+    finally:
+        worker.kill()
+        worker.wait()
+
+    run(command)
+    expect_stems("large-data", 1_000_000)
+    assert Path("large-data/files/machine0/1.csv").read_text() == Path("machine0/1.csv").read_text()
+    assert not list(Path("large-data/partial").glob("*/*.part"))
+
+
+test_a_link_that_keeps_breaking()
+test_a_stop_during_a_stall()
+test_a_million_stems_with_a_kill_midway()
