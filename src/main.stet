@@ -29,7 +29,7 @@ data Sync {
   timeout: Interval = 30s,  // give up on a link that's silent for this long
 }
 
-type Slots = Size where it >= 1
+type Slots = Int where 1 <= it <= 65_535  // Each one is a connection.
 type Interval = Duration where it > 0s, "must be more than 0s"
 
 Options is cli.Cli { data as "--data FOLDER", command as "COMMAND" }
