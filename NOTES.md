@@ -15,3 +15,26 @@
 5. A download resumes only from bytes that are confirmed as safely saved.
 6. Stopping the worker loses none of the bytes that it has received.
 7. A machine that's stalled or out of reach doesn't keep the others from being collected.
+
+## Other rules
+- One wrong row rejects a whole file. It isn't fetched again until it changes, and until then
+  `totals` warns that it isn't counted. A rejected file doesn't change the exit code.
+- Stems stay counted when a later version leaves them out, or the machine deletes the file.
+- Identifiers and species are compared exactly, apart from spaces around them, so `Pine` isn't `pine`.
+- A partial copy is thrown away when the machine's listing no longer has its version, or when its
+  record or its checksum is wrong. A file that changes faster than it downloads is only collected
+  once it settles.
+- A machine holds a slot for one request, of at most 1 MiB or about a minute, and then goes to the
+  back of the line. A kill or a power cut loses at most that request's bytes.
+- Delays double from 2 s to 5 min, less a random part of up to half. After a broken link they start
+  over if new bytes came.
+- `--once` gives up on a machine after five broken links with no new bytes between them, or five
+  visits in which a file went wrong. Without it, the worker never gives up.
+- A file that keeps failing is tried after the machine's other files.
+- A file isn't fetched if its name is empty, is over 255 bytes, starts with a dot, or has a slash, a
+  backslash or a control character. That's logged as a failure. The same goes for a machine's name,
+  which is refused at the start. A listing may have up to 16 MiB.
+- Any failure of the office's disk ends the worker, and so does a missing or unreadable receipt.
+  The loss of the newest receipts isn't noticed, but their files are fetched again if they're still
+  listed.
+- The machines aren't sent any credentials.
