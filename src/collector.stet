@@ -117,9 +117,11 @@ fn Collector.count(self, file: ListedFile, contents: [u8]) {
   // The copy is saved first, since a file that has a receipt is never fetched again.
   claim before ledger.record(_, _) { Collector.save_copy(_, _, _, contents) returned _ }
 
-  // Every stem that was read from the file is passed on to the ledger.
+  // The ledger gets the stems that were read from these bytes, and no others.
+  claim before production.parse(parsed) { parsed == contents }
   claim before ledger.record(_, recorded) {
-    every production.parse(_) returned parsed { recorded.stems == parsed }
+    (last production.parse(_) returned parsed and recorded.stems == parsed)
+      or (production.parse failed and recorded.stems.is_empty())
   }
 
   claim if succeeds { ledger.record returned _ }
@@ -146,6 +148,8 @@ fn Collector.log_news(self, name: Str, news: News) {
 }
 
 fn Collector.save_copy(self, shelf: Str, file: ListedFile, contents: [u8]) {
+  claim if succeeds { io.save(_, contents, _) returned _ }
+
   folder: Path = "{@data}/{shelf}/{@machine}"
   io.make_folders(folder)
   io.save("{folder}/{file.name}", contents)
