@@ -34,16 +34,30 @@ fn Total.plus(self, stem: Stem) -> Total {
   Total { stems: @stems + 1, volume: @volume + stem.volume }
 }
 
+// The first of the stems that has this identifier.
+pub spec fn first_reading(stems: [Stem], id: Text) -> Stem? {
+  stems.first_where(stem => stem.id == id)
+}
+
 // Counts the stems that haven't been counted yet.
 pub fn Tally.add(edit self, stems: [Stem]) {
   // Every one of the stems is now counted, and nothing has been made up.
   claim every stem in stems { @counted.has(stem.id) }
   claim every id, stem in @counted { (old self).counted.has(id) or stems.has(stem) }
 
+  // The first reading stands, even where the stems themselves repeat an identifier.
+  claim every id: Text {
+    @counted.get(id) == ((old self).counted.get(id) else first_reading(stems, id))
+  }
+
   // Stems that come again change nothing.
   claim if stems.all(stem => (old self).counted.has(stem.id)) { identical(self, old self) }
 
-  for stem in stems {
+  for at, stem in stems {
+    invariant every id: Text {
+      @counted.get(id) == ((old self).counted.get(id) else first_reading(stems[..at], id))
+    }
+
     if @counted.has(stem.id) { continue }
     @counted[stem.id] = stem
     @total = @total.plus(stem)
@@ -63,8 +77,24 @@ pub fn Tally.news(self, stems: [Stem]) -> News {
 
   claim every new in result.stems { stems.has(new) and not @counted.has(new.id) }
 
+  // The first reading stands, and the conflicts are exactly the rows that differ from it.
+  claim every new in result.stems { first_reading(stems, new.id) == new }
+  claim every stem in stems {
+    result.conflicts.has(stem)
+      == ((@counted.get(stem.id) else first_reading(stems, stem.id)) != stem)
+  }
+
   var unseen = Map<Text, Stem>(), conflicts = List<Stem>()
-  for stem in stems {
+  for at, stem in stems {
+    invariant every id: Text {
+      unseen.get(id) == if @counted.has(id) { none } else { first_reading(stems[..at], id) }
+    }
+
+    invariant every row: Stem {
+      conflicts.has(row)
+        == (stems[..at].has(row) and (@counted.get(row.id) else unseen.get(row.id)) != row)
+    }
+
     if (@counted.get(stem.id) else unseen.get(stem.id)) is some(first) {
       if first != stem { conflicts.push(stem) }
     } else {
