@@ -5,7 +5,7 @@ import io
 import json { Json }
 import semaphore
 import ./production { Stem }
-import ./tally { News, Tally, Total }
+import ./tally { News, Tally, Total, first_reading }
 
 pub data Receipt {
   machine: Text,
@@ -42,7 +42,15 @@ pub fn Ledger.has(self, machine: Text, file: Text, version: Str) -> Bool {
 
 pub fn Ledger.total(self) -> Total { @tally.total }
 
-internal fn Ledger.news(self, stems: [Stem]) -> News { @tally.news(stems) }
+internal fn Ledger.news(self, stems: [Stem]) -> News {
+  // The news are the first reading of each stem that isn't counted yet, and nothing else.
+  claim every id: Text {
+    first_reading(result.stems, id)
+      == if @tally.counted.has(id) { none } else { first_reading(stems, id) }
+  }
+
+  @tally.news(stems)
+}
 
 internal fn Ledger.next_number(self) -> Int { @receipt_count + 1 }
 
@@ -59,7 +67,23 @@ internal fn Ledger.apply(edit self, receipt: Receipt) {
 // Saves the receipt, without the stems that earlier ones have, and then counts it.
 pub fn record(data: Path, receipt: Receipt) -> News {
   // A stem is only taken as counted once its receipt is safely saved.
-  claim before Books.apply(applied) { last save_receipt(_, _, applied) returned _ }
+  claim before Books.apply(applied) {
+    last save_receipt(_, _, saved) returned _ and saved == applied
+  }
+
+  // What's saved is this receipt, with all of its news, under the ledger's next number.
+  claim before Books.news(stems) { stems == receipt.stems }
+  claim before save_receipt(folder, number, saved) {
+    folder.bytes == data.bytes
+      and last Books.next_number returned next
+      and number == next
+      and last Books.news(_) returned news
+      and saved == Receipt { ..receipt, stems: news.stems }
+  }
+
+  // It only returns once the receipt is saved and counted, and it does each of those once.
+  claim if succeeds { save_receipt returned _ and Books.apply called }
+  claim save_receipt.calls.size <= 1 and Books.apply.calls.size <= 1
 
   semaphore.with_permit(RecordingTurn, () => {
     news = Books.news(receipt.stems)
@@ -71,10 +95,18 @@ pub fn record(data: Path, receipt: Receipt) -> News {
 }
 
 fn save_receipt(data: Path, number: Int, receipt: Receipt) {
-  claim if succeeds { io.save_new returned _ }
+  // It writes this receipt under this number, and never over another.
+  claim before io.save_new(path, saved, _) {
+    path.bytes == receipt_path(data, number).bytes and json.spells(saved, receipt)
+  }
 
-  io.save_new("{data}/ledger/{receipt_name(number)}", json.encode(receipt))
+  claim if succeeds { io.save_new returned _ }
+  claim never uses files except [io.save_new]
+
+  io.save_new(receipt_path(data, number), json.encode(receipt))
 }
+
+fn receipt_path(data: Path, number: Int) -> Path { "{data}/ledger/{receipt_name(number)}" }
 
 fn receipt_name(number: Int) -> Text { "{number.zero_pad(8)}.json" }
 
@@ -92,12 +124,22 @@ pub fn open(data: Path) -> Ledger {
 pub fn load(data: Path) -> Ledger {
   last = io.list_names("{data}/ledger").filter_map(name => receipt_number(name)).max() else 0
   var ledger = Ledger {}
-  for number in 1..=last { ledger.apply(read_receipt(data, receipt_name(number))) }
+  for number in 1..=last { ledger.apply(read_receipt(data, number)) }
   ledger
 }
 
-fn read_receipt(data: Path, name: Str) -> Receipt {
-  contents = io.read("{data}/ledger/{name}") catch io.Error { reason: :missing, .. } {
+fn read_receipt(data: Path, number: Int) -> Receipt {
+  // It reads the file that `save_receipt` wrote, and gets back just what was saved there.
+  claim before io.read(path, _) { path.bytes == receipt_path(data, number).bytes }
+  claim if succeeds { io.read returned _ }
+  claim every io.read(_, _) returned contents {
+    every saved: Receipt {
+      if json.spells(contents, saved) { succeeds and result == saved }
+    }
+  }
+
+  name = receipt_name(number)
+  contents = io.read(receipt_path(data, number)) catch io.Error { reason: :missing, .. } {
     fail Damaged { receipt: name, reason: "it's missing" }
   }
 
