@@ -23,8 +23,26 @@ pub data Collected { version: Text, rejection: Text? }
 pub port type Ledger {
   pub readonly tally: Tally = Tally.new(),
   pub readonly files: Map<(Text, Text), Collected> = Map(),  // by machine and name
+  receipts: ProofOnly<List<Receipt>> = proof_only([]),       // all that it has counted, in order
   receipt_count: Int = 0,
 }
+  claim @receipt_count == @receipts.size
+
+  // The tally has the first reading of every stem on those receipts, and nothing else.
+  claim every id: Text {
+    @tally.counted.get(id) == first_reading(stems_of(@receipts), id)
+  }
+
+  // A version is only taken as collected if it has a receipt.
+  claim every key, collected in @files {
+    any receipt in @receipts {
+      key == (receipt.machine, receipt.file)
+        and collected.version == receipt.version
+        and collected.rejection == receipt.rejection
+    }
+  }
+
+spec fn stems_of(receipts: [Receipt]) -> [Stem] { receipts.flat_map(receipt => receipt.stems) }
 
 // The ledger that a worker's tasks share. They take turns to record, since a save lets others run.
 pub shared port Books = Ledger
@@ -37,6 +55,13 @@ pub Damaged is Shown {
 }
 
 pub fn Ledger.has(self, machine: Text, file: Text, version: Str) -> Bool {
+  // A file is only passed over if this very version of it has a receipt.
+  claim if result {
+    any receipt in @receipts {
+      receipt.machine == machine and receipt.file == file and receipt.version == version
+    }
+  }
+
   @files.get((machine, file))?.version == version
 }
 
@@ -52,15 +77,23 @@ internal fn Ledger.news(self, stems: [Stem]) -> News {
   @tally.news(stems)
 }
 
-internal fn Ledger.next_number(self) -> Int { @receipt_count + 1 }
+internal fn Ledger.next_number(self) -> Int {
+  claim result == @receipts.size + 1
+
+  @receipt_count + 1
+}
 
 internal fn Ledger.apply(edit self, receipt: Receipt) {
+  claim @receipts == old @receipts + [receipt]
+  claim @has(receipt.machine, receipt.file, receipt.version)
+
   @tally.add(receipt.stems)
   @files[(receipt.machine, receipt.file)] = Collected {
     version: receipt.version,
     rejection: receipt.rejection,
   }
 
+  @receipts = proof_only(@receipts + [receipt])
   @receipt_count += 1
 }
 
@@ -106,25 +139,65 @@ fn save_receipt(data: Path, number: Int, receipt: Receipt) {
   io.save_new(receipt_path(data, number), json.encode(receipt))
 }
 
-fn receipt_path(data: Path, number: Int) -> Path { "{data}/ledger/{receipt_name(number)}" }
+fn ledger_folder(data: Path) -> Path { "{data}/ledger" }
+
+fn receipt_path(data: Path, number: Int) -> Path { "{ledger_folder(data)}/{receipt_name(number)}" }
 
 fn receipt_name(number: Int) -> Text { "{number.zero_pad(8)}.json" }
 
 fn receipt_number(name: Str) -> Int? { (try name.strip_suffix(".json")).to_int() }
 
+// `load` knows every saved receipt by its name.
+pub proof fn names_read_back(number: Int) {
+  require number >= 1
+
+  claim receipt_number(receipt_name(number)) == number
+}
+
 // Opens the ledger for the worker, which has to hold the folder's lock.
 pub fn open(data: Path) -> Ledger {
-  io.make_folders("{data}/ledger")
-  io.sync("{data}/ledger")  // The last run may have been killed before it synced a receipt's name.
+  claim before load(folder) { folder.bytes == data.bytes and io.sync returned _ }
+  claim if succeeds { last load returned loaded and identical(result, loaded) }
+
+  io.make_folders(ledger_folder(data))
+
+  // The last run may have been killed before it synced a receipt's name.
+  io.sync(ledger_folder(data))
   load(data)
 }
 
 // Needs no lock, since receipts are saved in order and never change. It fails at one that's
 // missing or unreadable, because the totals would be too low without it.
 pub fn load(data: Path) -> Ledger {
-  last = io.list_names("{data}/ledger").filter_map(name => receipt_number(name)).max() else 0
+  // It goes as far as the highest number in the folder.
+  claim if succeeds {
+    any io.list_names(folder) returned names {
+      folder.bytes == ledger_folder(data).bytes
+        and every name in names { (receipt_number(name) else 0) <= result.receipts.size }
+    }
+  }
+
+  // It counts each receipt up to there, just as it was read, and in its own place.
+  claim before read_receipt(folder, _) { folder.bytes == data.bytes }
+  claim if succeeds {
+    every at, counted in result.receipts {
+      any read_receipt(_, number) returned receipt { number == at + 1 and receipt == counted }
+    }
+  }
+
+  claim never uses files except [files.read]
+
+  last = io.list_names(ledger_folder(data)).filter_map(name => receipt_number(name)).max() else 0
   var ledger = Ledger {}
-  for number in 1..=last { ledger.apply(read_receipt(data, number)) }
+  for number in 1..=last {
+    invariant ledger.receipts.size == number - 1
+    invariant every at, counted in ledger.receipts {
+      any read_receipt(_, read) returned receipt { read == at + 1 and receipt == counted }
+    }
+
+    ledger.apply(read_receipt(data, number))
+  }
+
   ledger
 }
 

@@ -43,6 +43,16 @@ test "a damaged ledger gives an error, and not totals that are too low" {
   })
 }
 
+test "a damaged ledger stops the worker, which would otherwise count its stems again" {
+  with_receipts(() => {
+    write_file("machines.json", `{"machines":[{"name":"north","url":"http://north"}]}`)
+    write_file("data/ledger/0000000{each(1, 2, 4)}.json", "")
+
+    run = run_command("sync --data data --machines machines.json --once")
+    expect run.exit_code == 3 and run.stderr.contains("the ledger is damaged")
+  })
+}
+
 test "a mistyped folder isn't taken for an empty one" {
   with_receipts(() => { expect run_command("totals --data dtaa").exit_code == 3 })
 }
