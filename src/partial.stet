@@ -12,11 +12,50 @@ data Progress { confirmed: Size }
 
 Progress is Json { is_saved = true }
 
-pub type Partial { folder: Path, version: Version, file: io.File, pub readonly confirmed: Size }
+pub type Partial {
+  folder: Path,
+  pub readonly version: Version,
+  file: io.File,
+  pub readonly confirmed: Size,
+}
+  // Its bytes are in the file of its own version.
+  claim @file.name == bytes_path(@folder, @version).display()
+
+fn bytes_path(folder: Path, version: Str) -> Path { "{folder}/{version}.part" }
+
+fn record_path(folder: Path, version: Str) -> Path { "{folder}/{version}.json" }
 
 // Opens the download of this version, without any bytes that weren't confirmed.
 pub fn open(folder: Path, version: Version) -> Partial {
-  file = io.open_to_write("{folder}/{version}.part")
+  claim if succeeds {
+    result.folder.bytes == folder.bytes and result.version == version
+  }
+
+  // It resumes at the size in this version's record if that many bytes are there. Otherwise it
+  // starts over, and the record says so before any byte is cut off.
+  claim before read_confirmed(at, of) { at.bytes == folder.bytes and of == version }
+  claim before save_confirmed(at, of, size) {
+    at.bytes == folder.bytes and of == version and size == 0
+  }
+
+  claim before io.File.resize(_, size) {
+    last read_confirmed returned recorded
+      and if recorded is some(confirmed)
+          and (any io.File.size(_) returned present { confirmed <= present }) {
+            size == confirmed and save_confirmed never called
+          } else {
+            size == 0 and save_confirmed returned _
+          }
+  }
+
+  // Whatever follows the confirmed bytes is cut off.
+  claim if succeeds {
+    last io.File.resize(file, size) returned _
+      and file.name == result.file.name
+      and size == result.confirmed
+  }
+
+  file = io.open_to_write(bytes_path(folder, version))
   confirmed = match read_confirmed(folder, version) {
     some(size) if size <= file.size() => size
     else => {
@@ -33,20 +72,51 @@ pub fn open(folder: Path, version: Version) -> Partial {
 
 // Returns none if the record is damaged.
 fn read_confirmed(folder: Path, version: Version) -> Size? {
-  saved = io.read("{folder}/{version}.json") catch io.Error { reason: :missing, .. } { return 0 }
+  // It reads the file that `save_confirmed` wrote, and gets back the size that was saved there.
+  claim before io.read(path, _) { path.bytes == record_path(folder, version).bytes }
+  claim every io.read(_, _) returned contents {
+    every saved: Progress {
+      if json.spells(contents, saved) { succeeds and result == saved.confirmed }
+    }
+  }
+
+  // Only a record can confirm any bytes.
+  claim if succeeds and result is some(confirmed) and confirmed > 0 {
+    any io.read(_, _) returned contents { json.means(contents, Progress { confirmed }) }
+  }
+
+  saved = io.read(record_path(folder, version)) catch io.Error { reason: :missing, .. } { return 0 }
   json.try_decode<Progress>(try saved.utf8())?.confirmed
 }
 
 fn save_confirmed(folder: Path, version: Version, confirmed: Size) {
-  io.save("{folder}/{version}.json", json.encode(Progress { confirmed }))
+  // It saves this size as this version's record, and durably.
+  claim before io.save(path, saved, durable) {
+    path.bytes == record_path(folder, version).bytes
+      and json.spells(saved, Progress { confirmed })
+      and durable
+  }
+
+  claim if succeeds { io.save returned _ }
+
+  io.save(record_path(folder, version), json.encode(Progress { confirmed }))
 }
 
 pub fn Partial.append(edit self, bytes: [u8]) {
   // The bytes go right after the confirmed ones, and are synced before they're confirmed.
-  claim before io.File.write_at(_, at, written) { at == old @confirmed and written == bytes }
-  claim before io.File.sync(_) { io.File.write_at returned _ }
-  claim before save_confirmed(_, _, size) {
-    io.File.sync returned _ and size == old @confirmed + bytes.size
+  claim before io.File.write_at(file, at, written) {
+    file.name == (old self).file.name and at == old @confirmed and written == bytes
+  }
+
+  claim before io.File.sync(file) {
+    file.name == (old self).file.name and io.File.write_at returned _
+  }
+
+  claim before save_confirmed(folder, version, size) {
+    io.File.sync returned _
+      and size == old @confirmed + bytes.size
+      and folder.bytes == (old self).folder.bytes
+      and version == old @version
   }
 
   claim if succeeds {
@@ -70,12 +140,19 @@ pub fn Partial.verified_contents(self) -> List<u8>? {
 
 // The record goes first, so that it never vouches for bytes that are gone.
 pub fn discard(folder: Path, version: Str) {
-  io.remove("{folder}/{version}.json")
-  io.remove("{folder}/{version}.part")
+  claim before io.remove(path, _) {
+    path.bytes == record_path(folder, version).bytes
+      or (path.bytes == bytes_path(folder, version).bytes and io.remove returned _)
+  }
+
+  io.remove(record_path(folder, version))
+  io.remove(bytes_path(folder, version))
 }
 
 // Throws away the downloads of every other version.
 pub fn keep_only(folder: Path, versions: Set<Text>) {
+  claim before discard(at, version) { at.bytes == folder.bytes and not versions.has(version) }
+
   for name in io.list_names(folder) {
     version = name.strip_suffix(".part") else continue
     if not versions.has(version) { discard(folder, version) }

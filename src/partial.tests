@@ -34,6 +34,22 @@ test "a download starts over if its bytes or its record are damaged" {
   expect_to_finish_from(0)
 }
 
+test "a download starts over if its bytes or its record are gone" {
+  begin(contents, 4)
+  io.remove("partial/{version_of(contents)}.{each("part", "json")}")
+  expect_to_finish_from(0)
+}
+
+test "after a download starts over, its old record doesn't vouch for unconfirmed bytes" {
+  begin(contents, 4)
+  Fs.files["partial/{version_of(contents)}.part"].truncate(3)
+  _ = open("partial", version_of(contents))
+
+  // A kill leaves bytes that were written but never synced.
+  Fs.files["partial/{version_of(contents)}.part"].extend("?????")
+  expect_to_finish_from(0)
+}
+
 test "bytes that rot on the disk aren't verified" {
   begin(contents, 10)
   Fs.files["partial/{version_of(contents)}.part"][2] = 'X'
