@@ -72,26 +72,55 @@ pub fn Collector.visit(edit self) -> Visit {
 }
 
 fn Collector.collect(self, file: ListedFile, edit visit: Visit) {
+  claim never uses Service.fetch except [Collector.fetch_piece]
+  claim never uses partial.Partial.append except [Collector.fetch_piece]
+
   if not fleet.is_name(file.name) { fail Problem.bad_answer("that can't be a file's name") }
 
   var download = tasks.uncanceled(forever, () => partial.open(@partial_folder(), file.version))
-  while download.confirmed < file.size {
-    piece = semaphore.with_permit(
-      DownloadSlots,
-      () => @service.fetch(file, download.confirmed),
-    ) catch _ {
-      fail Stopped {}
-    }
-
-    if not piece.bytes.is_empty() {
-      tasks.uncanceled(forever, () => download.append(piece.bytes))
-      visit.bytes_saved += piece.bytes.size
-    }
-
-    if piece.problem is some(problem) { fail problem }
-  }
+  while download.confirmed < file.size { @fetch_piece(file, edit download, edit visit) }
 
   tasks.uncanceled(forever, () => @finish(file, download))
+}
+
+fn Collector.fetch_piece(
+  self,
+  file: ListedFile,
+  edit download: partial.Partial,
+  edit visit: Visit,
+) {
+  proved require download.version == file.version and download.confirmed < file.size
+
+  // It asks once for this version, from where the confirmed bytes end.
+  claim Service.fetch.calls.size <= 1
+  claim before Service.fetch(_, asked, offset) {
+    asked == file and offset == old download.confirmed
+  }
+
+  // The bytes that come are added once, even if the request was stopped or cut short, and no
+  // others.
+  claim partial.Partial.append.calls.size <= 1
+  claim before partial.Partial.append(_, bytes) {
+    any Service.fetch(_, _, _) returned piece { bytes == piece.bytes }
+  }
+
+  claim every Service.fetch(_, _, _) returned piece {
+    download.confirmed == old download.confirmed + piece.bytes.size or fails io.Error
+  }
+
+  piece = semaphore.with_permit(
+    DownloadSlots,
+    () => @service.fetch(file, download.confirmed),
+  ) catch _ {
+    fail Stopped {}
+  }
+
+  if not piece.bytes.is_empty() {
+    tasks.uncanceled(forever, () => download.append(piece.bytes))
+    visit.bytes_saved += piece.bytes.size
+  }
+
+  if piece.problem is some(problem) { fail problem }
 }
 
 fn Collector.finish(self, file: ListedFile, download: partial.Partial) {
