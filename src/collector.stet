@@ -6,7 +6,7 @@ import ./fleet
 import ./ledger { Books, Receipt }
 import ./partial
 import ./production
-import ./service { ListedFile, Problem, Service }
+import ./service { ListedFile, Problem, Service, is_version_of }
 import ./tally { News, Total }
 
 // A machine holds a slot for one request, and then goes to the back of the line. Listings need
@@ -75,6 +75,9 @@ fn Collector.collect(self, file: ListedFile, edit visit: Visit) {
   claim never uses Service.fetch except [Collector.fetch_piece]
   claim never uses partial.Partial.append except [Collector.fetch_piece]
 
+  // It only returns once the file has a receipt.
+  claim if succeeds { Collector.count(_, file, _) returned _ }
+
   if not fleet.is_name(file.name) { fail Problem.bad_answer("that can't be a file's name") }
 
   var download = tasks.uncanceled(forever, () => partial.open(@partial_folder(), file.version))
@@ -124,6 +127,8 @@ fn Collector.fetch_piece(
 }
 
 fn Collector.finish(self, file: ListedFile, download: partial.Partial) {
+  proved require download.version == file.version
+
   // Only verified bytes are counted, and they're only thrown away once that's done.
   claim before Collector.count(_, _, counted) {
     last partial.Partial.verified_contents returned some(verified) and counted == verified
@@ -132,6 +137,8 @@ fn Collector.finish(self, file: ListedFile, download: partial.Partial) {
   claim before partial.discard(_, _) {
     Collector.count returned _ or partial.Partial.verified_contents returned none
   }
+
+  claim if succeeds { Collector.count(_, file, _) returned _ }
 
   contents = download.verified_contents() else {
     partial.discard(@partial_folder(), file.version)
@@ -143,14 +150,26 @@ fn Collector.finish(self, file: ListedFile, download: partial.Partial) {
 }
 
 fn Collector.count(self, file: ListedFile, contents: [u8]) {
+  // The receipt names this machine and file, and the version whose checksum these bytes have.
+  proved require is_version_of(file.version, contents)
+  claim before ledger.record(data, recorded) {
+    data.bytes == @data.bytes
+      and recorded.machine == @machine
+      and recorded.file == file.name
+      and recorded.version == file.version
+  }
+
   // The copy is saved first, since a file that has a receipt is never fetched again.
   claim before ledger.record(_, _) { Collector.save_copy(_, _, _, contents) returned _ }
 
   // The ledger gets the stems that were read from these bytes, and no others.
   claim before production.parse(parsed) { parsed == contents }
   claim before ledger.record(_, recorded) {
-    (last production.parse(_) returned parsed and recorded.stems == parsed)
-      or (production.parse failed and recorded.stems.is_empty())
+    if recorded.rejection is none {
+      last production.parse(_) returned parsed and recorded.stems == parsed
+    } else {
+      production.parse failed and recorded.stems.is_empty()
+    }
   }
 
   claim if succeeds { ledger.record returned _ }

@@ -6,7 +6,7 @@ import codec
 import io
 import json { Json }
 import sha256
-import ./service { Version }
+import ./service { Version, is_version_of }
 
 data Progress { confirmed: Size }
 
@@ -134,6 +134,15 @@ pub fn Partial.append(edit self, bytes: [u8]) {
 
 // Returns what's on the disk, but only if it's the whole of this version and nothing else.
 pub fn Partial.verified_contents(self) -> List<u8>? {
+  claim if succeeds and result is some(contents) { is_version_of(@version, contents) }
+
+  // Bytes that are right are never refused.
+  claim if succeeds {
+    any io.File.read_all(file, _) returned contents {
+      file.name == @file.name and if is_version_of(@version, contents) { result == contents }
+    }
+  }
+
   contents = @file.read_all()
   if codec.hex(sha256.sha256(contents)) == @version { contents } else { none }
 }

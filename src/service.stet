@@ -1,11 +1,18 @@
 // The client for the web service on a machine. README.md describes the protocol.
+import codec
 import json { Json }
+import sha256
 import web
 
 // The SHA-256 of a file's contents.
 pub type Version = Text
   where it.size == 64 and it.bytes.all(c => c is '0'..='9' | 'a'..='f'),
     "must be a SHA-256 in lower-case hex"
+
+// Whether these bytes are the whole of this version, by the standard's definition of SHA-256.
+pub spec fn is_version_of(version: Version, contents: [u8]) -> Bool {
+  version == codec.hex_of(sha256.sha256_of(contents))
+}
 
 pub data ListedFile { name: Text, version: Version, size: Size }
 
