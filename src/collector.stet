@@ -41,13 +41,23 @@ fn Collector.partial_folder(self) -> Path { "{@data}/partial/{@machine}" }
 // Trouble with the machine is logged and returned. It only fails for trouble at the office,
 // or a stop. A stop ends the waits for the network, but never work on the disk.
 pub fn Collector.visit(edit self) -> Visit {
+  // A visit is only called complete if each listed file had a receipt already, or got one.
+  claim if succeeds and result.is_complete() {
+    any Service.list_files(_) returned listed {
+      every file in listed {
+        Books.has(old @machine, file.name, file.version) returned true
+          or Collector.collect(_, file, _) returned _
+      }
+    }
+  }
+
   listed = @service.list_files() catch problem {
     if tasks.is_canceled() { fail Stopped {} }
     Log.line("{@machine}: can't list its files: {problem}")
     return Visit { has_failed_machine: true }
   }
 
-  wanted = listed.filter(file => not Books.has(@machine, file.name, file.version))
+  wanted = @uncollected(listed)
   tasks.uncanceled(forever, () => {
     io.make_folders(@partial_folder())
     partial.keep_only(@partial_folder(), Set.of(wanted.map(file => "{file.version}")))
@@ -55,7 +65,13 @@ pub fn Collector.visit(edit self) -> Visit {
 
   // Troublesome files go last, so that one that always breaks the link can't hold up the rest.
   var visit = Visit {}
-  for file in wanted.sorted_by(file => @setbacks.get(file.name) else 0) {
+  queue = wanted.sorted_by(file => @setbacks.get(file.name) else 0)
+  for at, file in queue {
+    invariant @machine == old @machine
+    invariant not visit.has_failed_machine
+    invariant visit.has_failed_file
+      or every done in queue[..at] { Collector.collect(_, done, _) returned _ }
+
     saved_before = visit.bytes_saved
     @collect(file, edit visit) catch Problem(problem) {
       if tasks.is_canceled() { fail Stopped {} }
@@ -69,6 +85,14 @@ pub fn Collector.visit(edit self) -> Visit {
 
   if visit.is_complete() { @setbacks.clear() }
   visit
+}
+
+fn Collector.uncollected(self, listed: [ListedFile]) -> List<ListedFile> {
+  claim every file in listed {
+    result.has(file) or Books.has(@machine, file.name, file.version) returned true
+  }
+
+  listed.filter(file => not Books.has(@machine, file.name, file.version))
 }
 
 fn Collector.collect(self, file: ListedFile, edit visit: Visit) {
