@@ -96,9 +96,6 @@ fn Collector.uncollected(self, listed: [ListedFile]) -> List<ListedFile> {
 }
 
 fn Collector.collect(self, file: ListedFile, edit visit: Visit) {
-  claim never uses Service.fetch except [Collector.fetch_piece]
-  claim never uses partial.Partial.append except [Collector.fetch_piece]
-
   // It only returns once the file has a receipt.
   claim if succeeds { Collector.count(_, file, _) returned _ }
 
@@ -221,6 +218,7 @@ fn Collector.log_news(self, name: Str, news: News) {
 
 fn Collector.save_copy(self, shelf: Str, file: ListedFile, contents: [u8]) {
   claim if succeeds { io.save(_, contents, _) returned _ }
+  claim before io.save(_, _, is_durable) { is_durable }
 
   folder: Path = "{@data}/{shelf}/{@machine}"
   io.make_folders(folder)

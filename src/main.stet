@@ -6,10 +6,35 @@ import io
 import settings
 import ./collector { Collector }
 import ./fleet
-import ./ledger
+import ./ledger { Books }
+import ./partial
 import ./report
 import ./service
 import ./worker
+
+// The other modules' claims are about these functions, so nothing may go around them. A stem is
+// only counted from a verified file, by way of a saved receipt.
+claim never uses ledger.record except [Collector.count]
+claim never uses ledger.save_receipt except [ledger.record]
+claim never uses Books.apply except [ledger.record, ledger.load]
+
+// Bytes are only fetched and confirmed a piece at a time, and nothing else writes or removes a
+// file.
+claim never uses service.Service.fetch except [Collector.fetch_piece]
+claim never uses partial.Partial.append except [Collector.fetch_piece]
+claim never uses partial.save_confirmed except [partial.open, partial.Partial.append]
+
+claim never uses files except [
+  files.read,
+  io.lock,
+  io.make_folders,
+  io.sync,
+  ledger.save_receipt,
+  partial.open,
+  partial.Partial.append,
+  partial.discard,
+  Collector.save_copy,
+]
 
 // Collects production files from forest machines, and counts each felled tree once.
 data Options {
