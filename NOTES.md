@@ -24,8 +24,9 @@
 - A partial copy is thrown away when the machine's listing no longer has its version, or when its
   record or its checksum is wrong. A file that changes faster than it downloads is only collected
   once it settles.
-- A machine holds a slot for one request, of at most 1 MiB or about a minute, and then goes to the
-  back of the line. A kill or a power cut loses at most that request's bytes.
+- A machine holds a slot for one request, of at most 1 MiB or a minute plus twice `--timeout`, and
+  then goes to the back of the line. So stalled machines slow the others down, but can't stop them.
+  A kill or a power cut loses at most that request's bytes.
 - Delays double from 2 s to 5 min, less a random part of up to half. After a broken link they start
   over if new bytes came.
 - `--once` gives up on a machine after five broken links with no new bytes between them, or five
@@ -33,7 +34,9 @@
 - A file that keeps failing is tried after the machine's other files.
 - A file isn't fetched if its name is empty, is over 255 bytes, starts with a dot, or has a slash, a
   backslash or a control character. That's logged as a failure. The same goes for a machine's name,
-  which is refused at the start. A listing may have up to 16 MiB.
+  which is refused at the start.
+- A listing may have up to 16 MiB, and may take ten minutes, or twenty times `--timeout` if that's
+  longer. After that it counts as a broken link.
 - Any failure of the office's disk ends the worker, and so does a missing or unreadable receipt.
   The loss of the newest receipts isn't noticed, but their files are fetched again if they're still
   listed.

@@ -44,17 +44,24 @@ pub data Piece { bytes: List<u8>, problem: Problem? }
 const max_piece_size = 1 << 20
 const max_piece_time = 1m
 
-pub type Service { api: web.Client }
+// A listing can't be resumed, so it gets long enough for a slow link. Without any limit, one that
+// trickles forever would keep a single run from ending, and its lock would keep out the next.
+fn max_listing_time(stall_timeout: Duration) -> Duration { max(10m, stall_timeout * 20) }
+
+pub type Service { api: web.Client, listing_time: Duration }
 
 // `stall_timeout` limits each silence and not the whole call, so a slow link still gets through.
 pub fn at(url: Url, stall_timeout: Duration) -> Service {
-  Service { api: web.Client { site: web.site(url), timeout: stall_timeout } }
+  Service {
+    api: web.Client { site: web.site(url), timeout: stall_timeout },
+    listing_time: max_listing_time(stall_timeout),
+  }
 }
 
 pub fn Service.list_files(self) -> List<ListedFile> fails Problem {
   var body = List<u8>(), chunk = List<u8>()
   {
-    var call = @api.open("/files", web.Request {})
+    var call = @api.open("/files", web.Request {}, time_limit: @listing_time)
     while call.next(edit chunk) { body.extend(chunk) }
   } catch result {
     fail problem_of(result)

@@ -17,8 +17,12 @@ fn head(status: Int, tag: Str, range: Str, size: Int) -> Step {
 }
 
 // Runs `ask` against a machine that answers with these steps. Returns its result and the request.
-fn exchange<R: Owned>(steps: [Step], ask: concurrent fn(Service) -> R) -> (R, Text) {
-  service = at("http://machine:80", stall_timeout: 30s)
+fn exchange<R: Owned>(
+  steps: [Step],
+  stall_timeout: Duration = 30s,
+  ask: concurrent fn(Service) -> R,
+) -> (R, Text) {
+  service = at("http://machine:80", stall_timeout)
   var request = ""
   outcome = with_peers(
     1h,
@@ -94,4 +98,54 @@ test "a listing is read, and refused if it's malformed" {
   expect list("\{\"files\":[{entry.replace("10", "-1")}]\}") is none
   expect list("\{\"files\":[{entry.replace(version, "../x")}]\}") is none
   expect list("<html>") is none
+}
+
+// Follows `start` with `drip` every 25 s, which is never a stall, for longer than `exchange` waits.
+fn trickle(start: Str, drip: Str) -> List<Step> {
+  [send(start)] + List.filled(200, send(drip, after_ms: 25_000))
+}
+
+// An answer's first bytes, and what it then repeats.
+fn each_endless_answer(status: Str) -> List<Step> {
+  chunked = "HTTP/1.1 {status}\r\netag: \"{version}\"\r\ncontent-range: bytes 0-999/1000\r\ntransfer-encoding: chunked\r\n\r\n"
+  (start, drip) = each(
+    ("HTTP/1.1 {status}\r\nx-padding: ", "x"),
+    ("", "HTTP/1.1 102 Processing\r\n\r\n"),
+    ("HTTP/1.1 500 X\r\ncontent-length: 1000\r\n\r\n", "x"),
+    (chunked, "1\r\n \r\n"),
+    ("{chunked}1;", "x"),
+    ("{chunked}1\r\n \r\n0\r\nx-trailer: ", "x"),
+  )
+  trickle(start, drip)
+}
+
+test "however a machine drags out its answer, a fetch gives up its slot" {
+  steps = each_endless_answer("206 X")
+  (took, _) = exchange(steps, service => {
+    began = Clock.monotonic()
+    _ = service.fetch(ListedFile { name: "a.csv", version, size: 1000 }, 0)
+    Clock.monotonic() - began
+  })
+
+  expect took <= 2m
+}
+
+test "however a machine drags out its listing, it ends as a broken link" {
+  steps = each_endless_answer("200 OK")
+  (problem, _) = exchange(steps, service => {
+    _ = service.list_files() catch problem { return some(problem) }
+    none
+  })
+
+  expect problem is some(:link(_))
+}
+
+test "a listing may take ten minutes, or twenty timeouts if that's longer" {
+  (timeout, spaces, is_listed) =
+    each((26s, 23, true), (26s, 25, false), (2m, 95, true), (2m, 97, false))
+  body = `{"files":[]}`
+  start = send("HTTP/1.1 200 OK\r\ncontent-length: {body.size + spaces}\r\n\r\n{body}")
+  steps = [start] + List.filled(spaces, send(" ", after_ms: 25_000))
+  (listed, _) = exchange(steps, timeout, service => some(service.list_files()) catch _ { none })
+  expect (listed is not none) == is_listed
 }

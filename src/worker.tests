@@ -1,8 +1,10 @@
+import net
 import server/scenarios {
-  Behavior, Peers, becomes_true, checkpoint, power_loss, read_file, run_command, set_peer,
-  set_peer_behavior, start_command, wait,
+  Behavior, Peers, becomes_true, checkpoint, peer_address, power_loss, read_file, run_command,
+  set_peer, set_peer_behavior, start_command, wait,
 }
 import ./forest { Forest, grand_total, pines, sync_forever, sync_once, with_machines }
+import ./main
 
 with scenarios, Peers = Forest {}
 
@@ -40,6 +42,72 @@ test "a stalled machine doesn't keep the only slot from the others" {
     expect becomes_true(25s, () => read_file("data/files/south/a.csv") is not none)
     expect worker.wait_for_exit(5m) == 1 and grand_total() == "2,1.000"
   })
+}
+
+test "more stalled machines than slots only delay a machine that works" {
+  stalled: [Str] = ["a", "b", "c", "d", "e", "f"]
+  with_machines(stalled + ["working"], () => {
+    Peers.piece_size = 20
+    path = each("/files", "/files/a.csv")
+    for name in stalled {
+      Peers.files[(name, "a.csv")] = pines("{name}1")
+      set_peer_behavior(name, Behavior { path, response: :stall })
+    }
+
+    // Each of its three pieces waits for at most one timeout of each of the six, two at a time.
+    Peers.files[("working", "a.csv")] = pines("W1 W2 W3")
+    worker = start_command("{sync_forever} --slots 2 --timeout 10s --interval 5m")
+    longest_wait = if path == "/files" { 1s } else { 3 * 30s + 1s }
+    expect becomes_true(longest_wait, () => read_file("data/files/working/a.csv") is not none)
+
+    // They're still being retried when it has something new.
+    Peers.files[("working", "b.csv")] = pines("W4 W5 W6")
+    wait(5m + longest_wait)
+    expect grand_total() == "6,3.000"
+
+    for name in stalled { set_peer(name, :ok) }
+    wait(6m)
+    expect grand_total() == "12,6.000"
+    worker.signal(:kill)
+  })
+}
+
+// A machine whose listing gains a space every 25 s, so that it neither stalls nor ends.
+fn serve_endless_listing() {
+  listener = net.listen("127.0.0.1", 8701) catch e { panic("{e}") }
+  tasks.workers(
+    max_tasks: 5,
+    () => listener.next_client(),
+    client => {
+      client.add("HTTP/1.1 200 OK\r\ncontent-length: 1000000\r\n\r\n") catch _ { return }
+      while tasks.sleep(25s) is :woke {
+        client.add(" ") catch _ { return }
+      }
+    },
+  )
+}
+
+test "a listing that trickles without end holds up neither the other machines nor the run" {
+  config = """
+    \{"machines":[
+      \{"name":"north","url":"http://127.0.0.1:8701"\},
+      \{"name":"south","url":"{peer_address("south")}"\}]\}
+    """
+  scenarios.run(
+    main.main,
+    autostart: false,
+    files: [("machines.json", config)],
+    beside: serve_endless_listing,
+    () => {
+      Peers.files[("south", "a.csv")] = pines("S1 S2")
+      worker = start_command("{sync_once} --slots 1")
+      expect becomes_true(1s, () => read_file("data/files/south/a.csv") is not none)
+
+      // It gets five tries of ten minutes. Until the run ends, its lock keeps the next run out.
+      expect worker.wait_for_exit(51m) == 1 and grand_total() == "2,1.000"
+      expect worker.stderr().count("can't list its files: the link failed") == 5
+    },
+  )
 }
 
 test "a second worker on the same folder is refused" {
