@@ -37,3 +37,39 @@ test "a file needs its header, and has to be text" {
 test "a row that's still being written isn't counted" {
   expect parse("{header}H1-1,pine,0.4") fails Unreadable { reason: "its last row isn't finished" }
 }
+
+// Labels that CSV has to quote, or that a reader might take for something else.
+const labels: [Str] = ["H1-1", "007", "#1", "a,b", "say \"x\"", "=1+1", "stem", "björk", "a b"]
+
+type LabelIndex = Int where 0 <= it < 9
+type Liters = Int where 0 <= it <= 10_000_000
+data Row { id: LabelIndex, species: LabelIndex, liters: Liters, ends_with_crlf: Bool }
+
+fn Row.stem(self) -> Stem {
+  Stem { id: labels[@id], species: labels[@species], volume: CubicMeters.units(@liters) }
+}
+
+fn cell(text: Str) -> Text {
+  if text.has(',') or text.has('"') { "\"{text.replace("\"", "\"\"")}\"" } else { text }
+}
+
+// The note's line break is no end of a row.
+fn Row.line(self) -> Text {
+  volume = "{@liters / 1000}.{(@liters % 1000).zero_pad(3)}"
+  ending = if @ends_with_crlf { "\r\n" } else { "\n" }
+  "{cell(labels[@id])},{cell(labels[@species])},\"a\nnote\",{volume}{ending}"
+}
+
+test "a file that's cut anywhere gives just its whole rows, or is refused" (rows: List<Row>) {
+  var text = "stem,species,note,volume\n", stems = List<Stem>()
+  for row in rows.first_items(6) {
+    line = row.line()
+    for size in 1..line.size {
+      expect parse(concat([text, line.bytes[..size]])) fails Unreadable { .. }
+    }
+
+    text.add(line)
+    stems.push(row.stem())
+    expect parse(text) == stems
+  }
+}
