@@ -51,6 +51,13 @@ pub fn Collector.visit(edit self) -> Visit {
     }
   }
 
+  // No partial copy of a file that's still wanted is cleared away.
+  claim before partial.keep_only(_, kept) {
+    any Collector.uncollected(_, _) returned wanted {
+      every file in wanted { kept.has(file.version) }
+    }
+  }
+
   listed = @service.list_files() catch problem {
     if tasks.is_canceled() { fail Stopped {} }
     Log.line("{@machine}: can't list its files: {problem}")

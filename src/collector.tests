@@ -92,6 +92,18 @@ test "an interrupted download isn't counted, and the next run resumes it" {
   })
 }
 
+test "a partial copy is kept while the machine's other files are collected" {
+  with_machines(["north"], () => {
+    interrupt_download()
+    Peers.files.clear()
+    Peers.files[("north", "earlier.csv")] = pines("N4")
+    Peers.files[("north", "a.csv")] = pines("N1 N2 N3")
+    expect run_command(sync_once).exit_code == 0 and grand_total() == "4,2.000"
+    expect Peers.fetches.filter(fetch => fetch.file == "a.csv").map(fetch => fetch.offset)
+      == [0, 20, 40]
+  })
+}
+
 test "if the file has changed in the meantime, the partial copy is thrown away" {
   with_machines(["north"], () => {
     interrupt_download()

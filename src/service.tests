@@ -54,6 +54,12 @@ test "a fetch asks for one version, from an offset" {
   expect request.contains("range: bytes=4-9\r\n") and request.contains("if-match: \"{version}\"")
 }
 
+test "a fetch asks for at most 1 MiB" {
+  file = ListedFile { name: "a.csv", version, size: 5_000_000 }
+  (_, request) = exchange([hang_up()], service => service.fetch(file, 10))
+  expect request.contains("range: bytes=10-1048585\r\n")
+}
+
 test "bytes that came before a cut or a stall are kept" {
   var steps: List<Step> = [head(206, version, "4-9/10", 6), send("ef")]
   if each(true, false) { steps.push(hang_up()) }
@@ -75,6 +81,8 @@ test "bytes of another version or another range are never taken" {
     [head(206, version, "4-10/11", 7), send("efghijk")],
     [head(206, version, "4-9/10", 0)],
     [head(200, version, "4-9/10", 6), send("abcdef")],
+    [send("HTTP/1.1 206 X\r\netag: \"{version}\"\r\ncontent-length: 6\r\n\r\nabcdef")],
+    [send("HTTP/1.1 206 X\r\ncontent-range: bytes 4-9/10\r\ncontent-length: 6\r\n\r\nEFGHIJ")],
   )
   (piece, _) = fetch_rest(steps)
   expect piece.bytes.is_empty() and piece.problem is some(:bad_answer(_))

@@ -1,7 +1,7 @@
 import net
 import server/scenarios {
   Behavior, Peers, becomes_true, checkpoint, peer_address, power_loss, read_file, run_command,
-  set_peer, set_peer_behavior, start_command, wait,
+  set_disk_fault, set_peer, set_peer_behavior, start_command, wait,
 }
 import ./forest { Forest, grand_total, pines, sync_forever, sync_once, with_machines }
 import ./main
@@ -187,6 +187,32 @@ test "a stop in the middle of an answer saves the bytes that have come" {
     power_loss()
     expect run_command(sync_once).exit_code == 0 and grand_total() == "9,4.500"
     expect Peers.fetches.count(fetch => fetch.offset > contents.size / 2) == 1
+  })
+}
+
+test "a stop during any of the work on the disk lets it finish, so no byte is fetched twice" {
+  set_time_limit(120s)
+  with_machines(["north"], () => {
+    Peers.files[("north", "a.csv")] = pines("N1 N2 N3")
+    Peers.piece_size = 40
+    set_disk_fault(:slow(100ms))
+    since = checkpoint()
+    worker = start_command(sync_forever)
+    syncs = each(0..=30)
+    wait(50ms + 100ms * syncs)
+
+    // The stops span the work.
+    if syncs == 30 { expect worker.stderr().contains("making 3 stems") }
+
+    // While it's opening the ledger it has nothing to save, and the signal simply ends it.
+    has_begun = not since.outgoing_calls("GET /files").is_empty()
+    worker.signal(:term)
+    expect worker.wait_for_exit(10s) == if has_begun { 0 } else { 143 }
+
+    set_disk_fault(:ok)
+    power_loss()
+    expect run_command(sync_once).exit_code == 0 and grand_total() == "3,1.500"
+    expect Peers.fetches.map(fetch => fetch.offset) == [0, 40]
   })
 }
 
