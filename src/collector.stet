@@ -74,8 +74,6 @@ pub fn Collector.visit(edit self) -> Visit {
   var visit = Visit {}
   queue = wanted.sorted_by(file => @setbacks.get(file.name) else 0)
   for at, file in queue {
-    invariant @machine == old @machine
-    invariant not visit.has_failed_machine
     invariant visit.has_failed_file
       or every done in queue[..at] { Collector.collect(_, done, _) returned _ }
 

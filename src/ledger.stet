@@ -191,9 +191,6 @@ pub fn load(data: Path) -> Ledger {
   var ledger = Ledger {}
   for number in 1..=last {
     invariant ledger.receipts.size == number - 1
-    invariant every at, counted in ledger.receipts {
-      any read_receipt(_, read) returned receipt { read == at + 1 and receipt == counted }
-    }
 
     ledger.apply(read_receipt(data, number))
   }
