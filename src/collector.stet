@@ -122,6 +122,7 @@ fn Collector.fetch_piece(
 
   // It asks once for this version, from where the confirmed bytes end.
   claim Service.fetch.calls.size <= 1
+  claim if succeeds { Service.fetch returned _ }
   claim before Service.fetch(_, asked, offset) {
     asked == file and offset == old download.confirmed
   }

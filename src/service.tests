@@ -115,7 +115,8 @@ fn trickle(start: Str, drip: Str) -> List<Step> {
 
 // An answer's first bytes, and what it then repeats.
 fn each_endless_answer(status: Str) -> List<Step> {
-  chunked = "HTTP/1.1 {status}\r\netag: \"{version}\"\r\ncontent-range: bytes 0-999/1000\r\ntransfer-encoding: chunked\r\n\r\n"
+  fields = "etag: \"{version}\"\r\ncontent-range: bytes 0-999/1000"
+  chunked = "HTTP/1.1 {status}\r\n{fields}\r\ntransfer-encoding: chunked\r\n\r\n"
   (start, drip) = each(
     ("HTTP/1.1 {status}\r\nx-padding: ", "x"),
     ("", "HTTP/1.1 102 Processing\r\n\r\n"),
