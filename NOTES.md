@@ -40,4 +40,6 @@
 - Any failure of the office's disk ends the worker, and so does a missing or unreadable receipt.
   The loss of the newest receipts isn't noticed, but their files are fetched again if they're still
   listed.
+- A signal that comes while the worker is still opening the ledger ends it at once, with that
+  signal's exit code. It has received nothing by then.
 - The machines aren't sent any credentials.

@@ -30,7 +30,7 @@ SIGINT or SIGHUP, and then saves what it has received.
 | `--once` | | Exit when every machine is collected, or has been given up on |
 | `--interval` | `5m` | How often to ask a machine for new files |
 | `--slots` | `4` | How many machines download at once |
-| `--timeout` | `30s` | How long a link may be silent |
+| `--timeout` | `30s` | How long a link may be silent. A whole listing gets twenty times this, and at least ten minutes |
 
 The exit code is 1 if a `--once` run left files behind, 2 for a wrong option or list of machines,
 and 3 if the data folder is full, damaged, missing or in use by another worker.
@@ -61,19 +61,45 @@ took 4 s and 1.7 GB to collect over loopback.
 
 ## What's proved and what's tested
 
-Proved:
-- Whatever stems are added to the tally, each identifier counts once, none is left out, and one
-  that's counted is never dropped or changed. The total count and volume, and those of each species,
-  are exactly those of the counted stems. Reading files and receipts, and printing, are only tested.
-- The worker only counts a file's stems after their receipt is saved, and only saves the receipt
-  after its copy of the file.
-- New bytes are written right after the confirmed ones, and synced before they're confirmed. That a
-  restart resumes from there is only tested.
+The numbers are those of the rules in NOTES.md.
 
-Checked on every download: the file's SHA-256 has to match its version. It's proved that only bytes
-that passed this check are counted. That's what keeps out an unfinished or spliced file, even from a
-machine that misbehaves.
+**Each tree counts once, and none is lost (1, 2).** Proved:
+- The tally has the first reading of each identifier, even if one file has it twice, and never drops
+  or changes one. The total count and volume, and those of each species, are exactly those of the
+  counted stems.
+- A file's receipt has every stem that was read from it and that the ledger didn't have yet. It's
+  saved after the copy of the file, and before its stems are counted. It never replaces another.
+- A receipt that's still as it was saved reads back the same. Loading the ledger counts every
+  receipt up to the highest number in its folder, and nothing else, or it fails.
+- A listed file is only passed over if that version of it has a receipt. A machine is only called
+  collected once each file that it listed has one, which may say that the file was rejected.
 
-Only tested: resuming, starting over, timeouts, delays, slots and stopping, against fake machines.
-Simulations add kills, power cuts, failing disks and lost replies, and a script runs the built
-program on real sockets with a million stems.
+Only tested: reading a file's rows, where its copy goes, printing the totals, the exit code, and
+that the machines take turns to record their receipts in the one ledger.
+
+**Only whole files of one version count (3, 4).** The SHA-256 is checked on every download. It's
+proved that the bytes that are counted have the checksum that their receipt names, and that bytes
+which have it pass the check. That keeps out an unfinished or spliced file, even from a machine that
+misbehaves. Throwing away the partial copy of a changed file is only tested.
+
+**A download resumes from confirmed bytes (5).** Proved:
+- New bytes are written right after the confirmed ones, in their own version's file, and are synced
+  before their size is saved. That size reads back the same.
+- A download opens at the saved size, with anything after it cut off. It starts over if there's no
+  readable record, or there are fewer bytes than it says.
+- Each fetch is for the bytes from the confirmed size on.
+
+Only tested: that the HTTP request asks for that range, and that an answer with another is refused.
+
+**Stopping loses nothing (6).** It's proved that all the bytes that a fetch returns are confirmed,
+unless saving them fails. It's only tested that a stop makes a fetch return what it has, and that it
+doesn't interrupt the work on the disk.
+
+**A stalled machine doesn't stop the others (7).** This is only tested, as are timeouts, delays and
+slots. The tests have more stalled machines than slots, and answers and listings that never end.
+
+The compiler checks that only the functions that these proofs are about can add to the ledger,
+confirm bytes or write a file. The proofs stop at the calls that the worker makes. They take it that
+the disk keeps what was synced, and don't say that the work ever succeeds. That's tested, in
+simulations with kills, power cuts, failing disks and lost replies, and by a script that runs the
+built program on real sockets with a million stems.
