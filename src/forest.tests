@@ -7,13 +7,23 @@ import ./main
 
 pub data Fetch { machine: Text, file: Text, version: Text, offset: Int, at: Moment }
 
+// What a machine that's at work does to a file before each listing. Each adds a stem.
+pub type Change =
+  | grows
+  | rolls       // It loses its oldest stem.
+  | is_renamed  // Its name gains a +.
+
 pub shared data Forest {
   files: Map<(Text, Text), Text> = Map(),  // by machine and name
   piece_size: Int = 1 << 20,  // the most bytes in one answer
   max_fetches: Int? = none,  // After this many, the link drops each request for bytes.
+  fetches_per_listing: Int? = none,  // Each listing puts `max_fetches` this far ahead.
+  max_listings: Int? = none,  // After this many, the link drops each request for one.
+  changes: Map<Text, Change> = Map(),  // by the file's first name
   broken_files: Map<Text, Int> = Map(),  // the status that each gets, or 0 to drop the link
   garbles: Bool = false,  // The first byte of each answer is wrong.
   fetches: List<Fetch> = [],  // those that were answered with bytes
+  listings: Int = 0,
 }
 
 pub fn version_of(contents: Str) -> Text { codec.hex(sha256.sha256(contents)) }
@@ -28,7 +38,28 @@ pub Forest is Peers {
   }
 }
 
-fn Forest.listing(self, machine: Str) -> FakeResponse {
+fn Forest.change_files(edit self) {
+  var changed = Map<(Text, Text), Text>()
+  for (machine, name), contents in @files {
+    first_name = name.trim_chars("+")
+    grown = "{contents}{first_name}-{@listings.zero_pad(3)},pine,0.5\n"
+    match @changes.get(first_name) {
+      none => changed[(machine, name)] = contents
+      some(:grows) => changed[(machine, name)] = grown
+      some(:rolls) => changed[(machine, name)] = grown.replace("{grown.lines()[1]}\n", "")
+      some(:is_renamed) => changed[(machine, "{name}+")] = grown
+    }
+  }
+
+  @files = changed
+}
+
+fn Forest.listing(edit self, machine: Str) -> FakeResponse {
+  if @listings == @max_listings { return FakeResponse { status: 0 } }
+  @listings += 1
+  @change_files()
+  if @fetches_per_listing is some(count) { @max_fetches = @fetches.size + count }
+
   var entries = List<Text>()
   for (owner, name), contents in @files {
     if owner != machine { continue }
