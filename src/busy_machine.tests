@@ -1,6 +1,6 @@
 // A machine that keeps changing its files, over a link that never lasts for long.
-import server/scenarios { Peers, start_command, wait }
-import ./forest { Forest, grand_total, pines, sync_forever, with_machines }
+import server/scenarios { Peers, read_file, run_command, start_command, wait }
+import ./forest { Change, Forest, grand_total, pines, sync_forever, sync_once, with_machines }
 
 with scenarios, Peers = Forest { piece_size: 40 }
 
@@ -15,5 +15,58 @@ test "today's growing file doesn't keep yesterday's from being collected" {
     wait(2m)
     expect grand_total() == "1,0.500"
     worker.signal(:kill)
+  })
+}
+
+type Few = Int where 1 <= it <= 3
+type Habit = steady | changes(Change) | breaks_the_link | is_refused
+data File { habit: Habit, stems: Few }
+type Files = List<File> where it.size <= 3
+
+// Puts the files on the machine, and returns the names of those that can always be fetched.
+fn set_up(files: [File]) -> List<Text> {
+  var steady = List<Text>()
+  for number, file in files {
+    name = "f{number}"
+    Peers.files[("north", name)] =
+      pines(List.filled_by(file.stems, stem => "{name}-{stem}").join(" "))
+    match file.habit {
+      :steady => steady.push(name)
+      :changes(change) => Peers.changes[name] = change
+      :breaks_the_link => Peers.broken_files[name] = 0
+      :is_refused => Peers.broken_files[name] = 500
+    }
+  }
+
+  steady
+}
+
+test "whatever a machine's other files do, one that stays the same is collected" (
+  earlier: Files,
+  later: Files,
+  fetches_per_listing: Few,
+  restarts: Bool,
+) {
+  set_time_limit(120s)
+  with_machines(["north"], () => {
+    files = earlier + [File { habit: :steady, stems: 3 }] + later
+    steady = set_up(files)
+    Peers.fetches_per_listing = fetches_per_listing
+
+    // A steady file has two pieces, so this is enough if every file gets as many turns.
+    visits = 2 * files.size
+    if restarts {
+      for listings in 1..=visits {
+        Peers.max_listings = listings
+        _ = run_command(sync_once)
+      }
+    } else {
+      Peers.max_listings = visits
+      worker = start_command(sync_forever)
+      wait(5m * visits)
+      worker.signal(:kill)
+    }
+
+    for name in steady { expect read_file("data/files/north/{name}") is not none }
   })
 }
