@@ -31,7 +31,9 @@
   over if new bytes came.
 - `--once` gives up on a machine after five broken links with no new bytes between them, or five
   visits in which a file went wrong. Without it, the worker never gives up.
-- A file that keeps failing is tried after the machine's other files.
+- After a broken link or a stop, a machine's files go on from where they were, even in a later run.
+  A download that was getting bytes goes first, unless its file has changed. Then come the files
+  that hadn't had their turn, and then the rest, as they're listed.
 - A file isn't fetched if its name is empty, is over 255 bytes, starts with a dot, or has a slash, a
   backslash or a control character. That's logged as a failure. The same goes for a machine's name,
   which is refused at the start.

@@ -53,7 +53,7 @@ volume is in cubic meters, from 0 to 10,000, with at most three decimals.
 |-|-|
 | `files/MACHINE/NAME` | The latest readable version of each file |
 | `rejected/MACHINE/NAME` | The latest version that arrived whole but couldn't be read |
-| `partial/MACHINE/` | Downloads under way, each with a record of how much is safely saved |
+| `partial/MACHINE/` | Downloads under way, each with a record of how much is safely saved, and a bookmark of whose turn is next |
 | `ledger/` | A receipt for each collected version, with its new stems. Back this up |
 
 Every counted stem is kept in memory, at 150 to 250 MB for each million. A file of five million stems

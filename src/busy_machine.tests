@@ -1,5 +1,5 @@
 // A machine that keeps changing its files, over a link that never lasts for long.
-import server/scenarios { Peers, read_file, run_command, start_command, wait }
+import server/scenarios { Peers, read_file, run_command, set_peer, start_command, wait }
 import ./forest { Change, Forest, grand_total, pines, sync_forever, sync_once, with_machines }
 
 with scenarios, Peers = Forest { piece_size: 40 }
@@ -15,6 +15,24 @@ test "today's growing file doesn't keep yesterday's from being collected" {
     wait(2m)
     expect grand_total() == "1,0.500"
     worker.signal(:kill)
+  })
+}
+
+test "nor does it if each run is stopped before today's file has arrived" {
+  with_machines(["north"], () => {
+    Peers.files[("north", "today.csv")] = pines("T1 T2")
+    Peers.files[("north", "yesterday.csv")] = pines("Y1")
+    Peers.changes["today.csv"] = :grows
+    set_peer("north", :slow(4s))
+
+    for _ in 0..2 {
+      worker = start_command(sync_once)
+      wait(10s)
+      worker.signal(:term)
+      expect worker.wait_for_exit(1s) == 1
+    }
+
+    expect grand_total() == "1,0.500"
   })
 }
 

@@ -2,6 +2,7 @@
 import io
 import semaphore
 import tasks
+import ./bookmark { Bookmark }
 import ./fleet
 import ./ledger { Books, Receipt }
 import ./partial
@@ -13,12 +14,7 @@ import ./tally { News, Total }
 // none, so a machine that's out of reach never takes one.
 pub shared port DownloadSlots = semaphore.Semaphore
 
-pub type Collector {
-  data: Path,
-  pub readonly machine: Text,
-  service: Service,
-  setbacks: Map<Text, Int> = Map(),  // for each file, the tries that got nowhere
-}
+pub type Collector { data: Path, pub readonly machine: Text, service: Service }
 
 // How one attempt to collect all of a machine's files went.
 pub data Visit {
@@ -40,12 +36,12 @@ fn Collector.partial_folder(self) -> Path { "{@data}/partial/{@machine}" }
 
 // Trouble with the machine is logged and returned. It only fails for trouble at the office,
 // or a stop. A stop ends the waits for the network, but never work on the disk.
-pub fn Collector.visit(edit self) -> Visit {
+pub fn Collector.visit(self) -> Visit {
   // A visit is only called complete if each listed file had a receipt already, or got one.
   claim if succeeds and result.is_complete() {
     any Service.list_files(_) returned listed {
       every file in listed {
-        Books.has(old @machine, file.name, file.version) returned true
+        Books.has(@machine, file.name, file.version) returned true
           or Collector.collect(_, file, _) returned _
       }
     }
@@ -65,30 +61,31 @@ pub fn Collector.visit(edit self) -> Visit {
   }
 
   wanted = @uncollected(listed)
-  tasks.uncanceled(forever, () => {
+  queue = tasks.uncanceled(forever, () => {
     io.make_folders(@partial_folder())
     partial.keep_only(@partial_folder(), Set.of(wanted.map(file => "{file.version}")))
+    bookmark.load(@partial_folder()).queue(wanted)
   })
 
-  // Troublesome files go last, so that one that always breaks the link can't hold up the rest.
   var visit = Visit {}
-  queue = wanted.sorted_by(file => @setbacks.get(file.name) else 0)
   for at, file in queue {
     invariant visit.has_failed_file
       or every done in queue[..at] { Collector.collect(_, done, _) returned _ }
 
     saved_before = visit.bytes_saved
     @collect(file, edit visit) catch Problem(problem) {
+      if problem is :link(_) {
+        place = Bookmark.new(queue, at, got_bytes: visit.bytes_saved > saved_before)
+        tasks.uncanceled(forever, () => place.save(@partial_folder()))
+      }
+
       if tasks.is_canceled() { fail Stopped {} }
       Log.line("{@machine}: can't get {file.name}: {problem}")
-      is_only_interrupted = problem is :link(_) and visit.bytes_saved > saved_before
-      if not is_only_interrupted { @setbacks.increment(file.name) }
       if problem is :link(_) { return Visit { ..visit, has_failed_machine: true } }
       visit.has_failed_file = true
     }
   }
 
-  if visit.is_complete() { @setbacks.clear() }
   visit
 }
 
@@ -142,7 +139,7 @@ fn Collector.fetch_piece(
     DownloadSlots,
     () => @service.fetch(file, download.confirmed),
   ) catch _ {
-    fail Stopped {}
+    fail Problem.link("it was canceled")  // A stop ends a request in the same way.
   }
 
   if not piece.bytes.is_empty() {

@@ -4,6 +4,7 @@ import cli
 import client
 import io
 import settings
+import ./bookmark { Bookmark }
 import ./collector { Collector }
 import ./fleet
 import ./ledger { Books }
@@ -34,6 +35,7 @@ claim never uses files except [
   partial.Partial.append,
   partial.discard,
   Collector.save_copy,
+  Bookmark.save,
 ]
 
 // Collects production files from forest machines, and counts each felled tree once.

@@ -37,7 +37,7 @@ pub fn run(data: Path, take collectors: List<Collector>, slots: Size, schedule: 
 }
 
 // Returns true if it collected all of the machine's files, in a run that's meant to end then.
-fn tend(take collector: Collector, schedule: Schedule) -> Bool {
+fn tend(collector: Collector, schedule: Schedule) -> Bool {
   claim if succeeds and result { last Collector.visit returned visit and visit.is_complete() }
 
   var retries = Retries.new()

@@ -206,8 +206,13 @@ test "a stop during any of the work on the disk lets it finish, so no byte is fe
 
     // While it's opening the ledger it has nothing to save, and the signal simply ends it.
     has_begun = not since.outgoing_calls("GET /files").is_empty()
+    (stopped_at, answered) = (Clock.now(), Peers.fetches.size)
     worker.signal(:term)
     expect worker.wait_for_exit(10s) == if has_begun { 0 } else { 143 }
+
+    // The stop may cross with a request, whose answer the worker then never receives.
+    expect Peers.fetches[answered..].all(fetch => fetch.at <= stopped_at)
+    Peers.fetches.truncate(answered)
 
     set_disk_fault(:ok)
     power_loss()
