@@ -36,6 +36,15 @@ test "nor does it if each run is stopped before today's file has arrived" {
   })
 }
 
+test "a single run gives up on a file that changes faster than it downloads" {
+  with_machines(["north"], () => {
+    Peers.files[("north", "today.csv")] = pines("T1 T2")
+    Peers.changes["today.csv"] = :grows
+    Peers.fetches_per_listing = 1
+    expect start_command(sync_once).wait_for_exit(2m) == 1
+  })
+}
+
 type Few = Int where 1 <= it <= 3
 type Habit = steady | changes(Change) | breaks_the_link | is_refused
 data File { habit: Habit, stems: Few }
