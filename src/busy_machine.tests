@@ -97,3 +97,16 @@ test "whatever a machine's other files do, one that stays the same is collected"
     for name in steady { expect read_file("data/files/north/{name}") is not none }
   })
 }
+
+test "whatever a machine's files do, a single run ends" (files: Files, fetches_per_listing: Few) {
+  set_time_limit(120s)
+  with_machines(["north"], () => {
+    steady = set_up(files)
+    Peers.fetches_per_listing = fetches_per_listing
+    exit_code = start_command(sync_once).wait_for_exit(5m)
+
+    for name in steady { expect read_file("data/files/north/{name}") is not none }
+    has_all = Peers.files.all((key, contents) => read_file("data/files/north/{key.1}") == contents)
+    expect exit_code == if has_all { 0 } else { 1 }
+  })
+}
