@@ -29,8 +29,9 @@
   A kill or a power cut loses at most that request's bytes.
 - Delays double from 2 s to 5 min, less a random part of up to half. After a broken link they start
   over if new bytes came.
-- `--once` gives up on a machine after five broken links with no new bytes between them, or five
-  visits in which a file went wrong. Without it, the worker never gives up.
+- `--once` gives up on a machine after five broken links with no new bytes between them, five
+  visits in which a file went wrong, or five that each found a new or changed file while those that
+  it first listed got no new bytes. Without it, the worker never gives up.
 - After a broken link or a stop, a machine's files go on from where they were, even in a later run.
   A download that was getting bytes goes first, unless its file has changed. Then come the files
   that hadn't had their turn, and then the rest, as they're listed.

@@ -20,7 +20,8 @@ pub type Collector { data: Path, pub readonly machine: Text, service: Service }
 pub data Visit {
   has_failed_machine: Bool = false,  // It couldn't be reached or listed, which ended the visit.
   has_failed_file: Bool = false,
-  bytes_saved: Int = 0,
+  wanted: Set<ListedFile>? = none,    // the files with no receipt, if it could be listed
+  advanced: Set<ListedFile> = Set(),  // those that it saved new bytes of
 }
 
 pub fn Visit.is_complete(self) -> Bool { not @has_failed_machine and not @has_failed_file }
@@ -67,15 +68,14 @@ pub fn Collector.visit(self) -> Visit {
     bookmark.load(@partial_folder()).queue(wanted)
   })
 
-  var visit = Visit {}
+  var visit = Visit { wanted: Set.of(wanted) }
   for at, file in queue {
     invariant visit.has_failed_file
       or every done in queue[..at] { Collector.collect(_, done, _) returned _ }
 
-    saved_before = visit.bytes_saved
     @collect(file, edit visit) catch Problem(problem) {
       if problem is :link(_) {
-        place = Bookmark.new(queue, at, got_bytes: visit.bytes_saved > saved_before)
+        place = Bookmark.new(queue, at, got_bytes: visit.advanced.has(file))
         tasks.uncanceled(forever, () => place.save(@partial_folder()))
       }
 
@@ -144,7 +144,7 @@ fn Collector.fetch_piece(
 
   if not piece.bytes.is_empty() {
     tasks.uncanceled(forever, () => download.append(piece.bytes))
-    visit.bytes_saved += piece.bytes.size
+    visit.advanced.add(file)
   }
 
   if piece.problem is some(problem) { fail problem }
