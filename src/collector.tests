@@ -57,6 +57,22 @@ test "a name that can't be used is refused, and the other files are collected" {
   })
 }
 
+test "a file that would fill the office's disk is refused, and the other files are collected" {
+  with_machines(["north"], () => {
+    Peers.files[("north", "a.csv")] = pines("N1")
+    Peers.files[("north", "camera.mp4")] = "x".repeat(1000)
+    Peers.listed_sizes["camera.mp4"] = 1 << 40
+    Peers.files[("north", "z.csv")] = pines("N2")
+    Peers.piece_size = 100
+    Peers.max_fetches = 5
+
+    run = run_command(sync_once)
+    expect Peers.fetches.map(fetch => fetch.file) == ["a.csv", "z.csv"]
+    expect run.exit_code == 1 and run.stderr.contains("can't get camera.mp4")
+    expect grand_total() == "2,1.000"
+  })
+}
+
 test "a wrong list of machines is refused" {
   with_machines(["north"], () => {
     write_file(

@@ -21,6 +21,7 @@ pub shared data Forest {
   max_listings: Int? = none,  // After this many, the link drops each request for one.
   changes: Map<Text, Change> = Map(),  // by the file's first name
   broken_files: Map<Text, Int> = Map(),  // the status that each gets, or 0 to drop the link
+  listed_sizes: Map<Text, Int> = Map(),  // for files that only seem to be large
   garbles: Bool = false,  // The first byte of each answer is wrong.
   fetches: List<Fetch> = [],  // those that were answered with bytes
   listings: Int = 0,
@@ -64,7 +65,7 @@ fn Forest.listing(edit self, machine: Str) -> FakeResponse {
   for (owner, name), contents in @files {
     if owner != machine { continue }
     entry = json.object().put("name", name).put("version", version_of(contents))
-    entries.push(entry.put("size", contents.size).finish())
+    entries.push(entry.put("size", @listed_sizes.get(name) else contents.size).finish())
   }
 
   FakeResponse { body: json.object().raw_list("files", entries).finish() }
