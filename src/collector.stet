@@ -14,7 +14,7 @@ import ./tally { News, Total }
 // none, so a machine that's out of reach never takes one.
 pub shared port DownloadSlots = semaphore.Semaphore
 
-pub type Collector { data: Path, pub readonly machine: Text, service: Service }
+pub type Collector { data: Path, pub readonly machine: Text, service: Service, max_file_size: Size }
 
 // How one attempt to collect all of a machine's files went.
 pub data Visit {
@@ -29,8 +29,13 @@ pub fn Visit.is_complete(self) -> Bool { not @has_failed_machine and not @has_fa
 // The worker was told to stop, and what it had received is saved.
 pub data Stopped {}
 
-pub fn Collector.new(data: Path, machine: Str, take service: Service) -> Collector {
-  Collector { data, machine, service }
+pub fn Collector.new(
+  data: Path,
+  machine: Str,
+  take service: Service,
+  max_file_size: Size,
+) -> Collector {
+  Collector { data, machine, service, max_file_size }
 }
 
 fn Collector.partial_folder(self) -> Path { "{@data}/partial/{@machine}" }
@@ -116,6 +121,7 @@ fn Collector.fetch_piece(
   edit visit: Visit,
 ) {
   proved require download.version == file.version and download.confirmed < file.size
+  proved require file.size <= @max_file_size
 
   // It asks once for this version, from where the confirmed bytes end.
   claim Service.fetch.calls.size <= 1
@@ -151,7 +157,7 @@ fn Collector.fetch_piece(
 }
 
 fn Collector.finish(self, file: ListedFile, download: partial.Partial) {
-  proved require download.version == file.version
+  proved require download.version == file.version and file.size <= @max_file_size
 
   // Only verified bytes are counted, and they're only thrown away once that's done.
   claim before Collector.count(_, _, counted) {

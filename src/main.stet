@@ -49,11 +49,12 @@ type Command =
   | totals      // print the stems and cubic meters of each species, as CSV
 
 data Sync {
-  machines: cli.File,       // a JSON file with each machine's name and URL
-  once: Bool,               // exit when every machine is collected, or has been given up on
+  machines: cli.File,  // a JSON file with each machine's name and URL
+  once: Bool,  // exit when every machine is collected, or has been given up on
   interval: Interval = 5m,  // ask a machine for new files this often
-  slots: Slots = 4,         // download from this many machines at once
+  slots: Slots = 4,  // download from this many machines at once
   timeout: Interval = 30s,  // give up on a link that's silent for this long
+  max_file_size: Size = 134_217_728,  // leave a file on its machine if it has more bytes than this
 }
 
 type Slots = Int where 1 <= it <= 65_535  // Each one is a connection.
@@ -74,9 +75,10 @@ fn load_machines() -> List<fleet.Machine> {
 }
 
 fn sync(data: Path, options: Sync) -> u8 {
-  collectors = load_machines().map(
-    machine => Collector.new(data, machine.name, service.at(machine.url, options.timeout))
-  ) catch e {
+  collectors = load_machines().map(machine => {
+    machine_service = service.at(machine.url, options.timeout)
+    Collector.new(data, machine.name, machine_service, options.max_file_size)
+  }) catch e {
     return io.report(bad_setting, "harvest: {e}")
   }
 
