@@ -31,6 +31,7 @@ SIGINT or SIGHUP, and then saves what it has received.
 | `--interval` | `5m` | How often to ask a machine for new files |
 | `--slots` | `4` | How many machines download at once |
 | `--timeout` | `30s` | How long a link may be silent. A whole listing gets twenty times this, and at least ten minutes |
+| `--max-file-size` | `134217728` (128 MiB) | A file with more bytes is logged as a failure, and isn't fetched |
 
 The exit code is 1 if a `--once` run left files behind, 2 for a wrong option or list of machines,
 and 3 if the data folder is full, damaged, missing or in use by another worker.
@@ -57,7 +58,8 @@ volume is in cubic meters, from 0 to 10,000, with at most three decimals.
 | `ledger/` | A receipt for each collected version, with its new stems. Back this up |
 
 Every counted stem is kept in memory, at 150 to 250 MB for each million. A file of five million stems
-took 4 s and 1.7 GB to collect over loopback.
+took 4 s and 1.7 GB to collect over loopback. While it's read, a file of very short rows can take
+30 times its size.
 
 ## What's proved and what's tested
 

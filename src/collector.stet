@@ -107,6 +107,7 @@ fn Collector.collect(self, file: ListedFile, edit visit: Visit) {
   claim if succeeds { Collector.count(_, file, _) returned _ }
 
   if not fleet.is_name(file.name) { fail Problem.bad_answer("that can't be a file's name") }
+  if file.size > @max_file_size { fail Problem.too_large(file.size) }
 
   var download = tasks.uncanceled(forever, () => partial.open(@partial_folder(), file.version))
   while download.confirmed < file.size { @fetch_piece(file, edit download, edit visit) }

@@ -73,6 +73,18 @@ test "a file that would fill the office's disk is refused, and the other files a
   })
 }
 
+test "a file that was a byte too large is collected once the limit is raised" {
+  with_machines(["north"], () => {
+    contents = pines("N1")
+    Peers.files[("north", "a.csv")] = contents
+    expect run_command("{sync_once} --max-file-size {contents.size - 1}").exit_code == 1
+    expect Peers.fetches.is_empty()
+
+    expect run_command("{sync_once} --max-file-size {contents.size}").exit_code == 0
+    expect grand_total() == "1,0.500"
+  })
+}
+
 test "a wrong list of machines is refused" {
   with_machines(["north"], () => {
     write_file(

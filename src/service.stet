@@ -24,6 +24,7 @@ Listing is Json
 pub type Problem =
   | link(Text)  // The machine can't be reached for now, whatever it's asked.
   | changed     // The file is gone, or is no longer the version that was asked for.
+  | too_large(Size)
   | bad_answer(Text)
 
 pub Problem is Shown {
@@ -31,6 +32,7 @@ pub Problem is Shown {
     match self {
       :link(reason) => "the link failed: {reason}"
       :changed => "the file has changed on the machine"
+      :too_large(size) => "its {size} bytes are more than --max-file-size"
       :bad_answer(reason) => "the machine's answer is wrong: {reason}"
     }
   }

@@ -98,6 +98,16 @@ def test_a_million_stems_with_a_kill_midway():
     assert not list(Path("large-data/partial").glob("*/*.part"))
 
 
+def test_the_largest_file():
+    machine = start_machine("largest", {})
+    lines = ["stem,species,volume,note"] + [f"L{number},pine,0.125," for number in range(2**20 - 1)]
+    Path("largest/a.csv").write_text("".join(f"{line:x<127}\n" for line in lines))
+    run(sync_command("largest-data", [machine]) + ["--once"])
+    assert Path("largest-data/files/largest/a.csv").stat().st_size == 128 << 20
+    expect_stems("largest-data", 2**20 - 1)
+
+
 test_a_link_that_keeps_breaking()
 test_a_stop_during_a_stall()
 test_a_million_stems_with_a_kill_midway()
+test_the_largest_file()
