@@ -13,6 +13,11 @@ test "the order of columns, extra columns, spaces and line endings make no diffe
     == [Stem { id: "H1-1", species: "pine", volume: 0.5 }]
 }
 
+test "extra columns may share a name" {
+  expect parse("stem,species,volume,log,log\nH1-1,pine,0.5,4.3,3.7\n")
+    == [Stem { id: "H1-1", species: "pine", volume: 0.5 }]
+}
+
 test "one wrong row makes the file unreadable" {
   row = each(
     ",pine,1",
