@@ -34,8 +34,8 @@ def sync_command(data, machines):
     return [PROGRAM, "sync", "--data", data, "--machines", f"{data}.json"]
 
 
-def run(command):
-    done = subprocess.run(command, capture_output=True, text=True, timeout=120)
+def run(command, timeout=120):
+    done = subprocess.run(command, capture_output=True, text=True, timeout=timeout)
     assert done.returncode == 0, done.stderr
     return done.stdout
 
@@ -107,7 +107,20 @@ def test_the_largest_file():
     expect_stems("largest-data", 2**20 - 1)
 
 
+def test_a_long_header_is_read_only_once():
+    machine = start_machine("padded", {})
+    rows = "".join(f"P{number},pine,0.125,\n" for number in range(100_000))
+    padding = " \t" * 500_000
+    endings = [f"{padding},note", f",{padding}note", f",a{padding}note", f",{padding}"]
+    for number, ending in enumerate(endings):
+        Path(f"padded/{number}.csv").write_text(f"stem,species,volume{ending}\n{rows}")
+    run(sync_command("padded-data", [machine]) + ["--once"], timeout=30)
+    assert len(list(Path("padded-data/files/padded").iterdir())) == len(endings)
+    expect_stems("padded-data", 100_000)
+
+
 test_a_link_that_keeps_breaking()
 test_a_stop_during_a_stall()
 test_a_million_stems_with_a_kill_midway()
 test_the_largest_file()
+test_a_long_header_is_read_only_once()
