@@ -27,6 +27,7 @@ test "one wrong row makes the file unreadable" {
     "H1-2,pine,-0.001",
     "H1-2,pine,10000.001",
     "H1-2,pine,0.0001",
+    "H1-2,pine,1e3",
     "H1-2,pine",
     "H1-2,pine,0,5",
   )
@@ -55,7 +56,7 @@ fn Row.stem(self) -> Stem {
 }
 
 fn cell(text: Str) -> Text {
-  if text.has(',') or text.has('"') { "\"{text.replace("\"", "\"\"")}\"" } else { text }
+  if text.has(',') or text.has('"') { quoted(text) } else { text }
 }
 
 // The note's line break is no end of a row.
@@ -77,4 +78,33 @@ test "a file that's cut anywhere gives just its whole rows, or is refused" (rows
     stems.push(row.stem())
     expect parse(text) == stems
   }
+}
+
+data Column { name: Text, cell: Text, position: u8, is_repeated: Bool }
+
+fn quoted(text: Str) -> Text { "\"{text.replace("\"", "\"\"")}\"" }
+
+test "other columns make no difference, whatever their names, cells and places" (
+  others: List<Column>,
+) {
+  var names: List<Text> = ["stem", "species", "volume"]
+  var cells: List<Text> = ["H1-1", "pine", "0.5"]
+  for other in others + others.filter(column => column.is_repeated) {
+    at = Int(other.position) % (names.size + 1)
+    names.insert(at, quoted("other {other.name}"))
+    cells.insert(at, quoted(other.cell))
+  }
+
+  expect parse("{names.join(",")}\n{cells.join(",")}\n")
+    == [Stem { id: "H1-1", species: "pine", volume: 0.5 }]
+}
+
+test "a column that's needed can't come twice, since either might be the right one" {
+  name = each("stem", "species", "volume", " volume")
+  expect parse("stem,species,volume,{name}\nH1-1,pine,1,2\n") fails Unreadable { .. }
+}
+
+test "blank rows are skipped, but not one that has only a note" {
+  expect parse("{header}\n,,\nH1-1,pine,1\n\n").size == 1
+  expect parse("stem,species,volume,note\n,,,a note\n") fails Unreadable { .. }
 }
