@@ -15,7 +15,6 @@ pub type Label = Text where is_label(it), "can't be blank, or have a control cha
 
 pub data Stem { id: Label, species: Label, volume: StemVolume }
 
-pub Stem is csv.Csv { id as "stem" }
 pub Stem is Json
 
 // Why a file isn't a production file.
@@ -33,7 +32,74 @@ pub fn parse(contents: [u8]) -> List<Stem> {
   // version could put that right.
   if not text.ends_with("\n") { fail Unreadable { reason: "its last row isn't finished" } }
 
-  csv.decode<Stem>(text, ',', csv.RecordOptions { trim_cells: true }) catch e {
-    fail Unreadable { reason: "{e}" }
+  read_stems(text) catch csv.ParseError(e) { fail Unreadable { reason: "{e}" } }
+}
+
+const padding = ascii_set(" \t")
+
+// `csv.decode` won't do. It refuses a name that's repeated, even for columns that it ignores, and
+// it trims the whole header again for each row.
+fn read_stems(text: Str) -> List<Stem> {
+  var reader = csv.reader(text, ',')
+  if not reader.next() { fail Unreadable { reason: "it has no header" } }
+  columns = Columns.new(reader.row)
+
+  var stems = List<Stem>()
+  while reader.next() {
+    stem = columns.read(reader.row) catch e {
+      fail Unreadable { reason: "{e.reason}, on line {reader.line}" }
+    }
+
+    stems.push(stem else continue)
   }
+
+  stems
+}
+
+// Where a stem's cells are in a row.
+type Columns { id: Size, species: Size, volume: Size, count: Size }
+
+fn Columns.new(header: [Text]) -> Columns {
+  Columns {
+    id: find_column(header, "stem"),
+    species: find_column(header, "species"),
+    volume: find_column(header, "volume"),
+    count: header.size,
+  }
+}
+
+fn find_column(header: [Text], name: Str) -> Size {
+  at = header.find_where(cell => cell.trim_chars(padding) == name)
+    else fail Unreadable { reason: "it has no column named {name}" }
+  if header[at + 1..].any(cell => cell.trim_chars(padding) == name) {
+    fail Unreadable { reason: "it has two columns named {name}" }
+  }
+
+  at
+}
+
+// Returns none for a blank row, which a spreadsheet saves as ",,".
+fn Columns.read(self, row: [Text]) -> Stem? {
+  if row.size != @count {
+    fail Unreadable { reason: "a row has {row.size} cells, not {@count}" }
+  }
+
+  if row.all(cell => cell.is_empty()) { return none }
+
+  Stem {
+    id: read_label(row[@id], "stem"),
+    species: read_label(row[@species], "species"),
+    volume: read_volume(row[@volume])
+      else fail Unreadable { reason: "volume: must be from 0 to 10000, with at most 3 decimals" },
+  }
+}
+
+fn read_label(cell: Str, column: Str) -> Label {
+  Label.of(cell.trim_chars(padding))
+    else fail Unreadable { reason: "{column}: can't be blank, or have a control character" }
+}
+
+fn read_volume(cell: Str) -> StemVolume? {
+  if cell.bytes.any(byte => byte is 'e' | 'E') { return none }  // `read` would take an exponent.
+  StemVolume.of(try CubicMeters.read(cell.trim_chars(padding)))
 }
