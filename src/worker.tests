@@ -139,6 +139,19 @@ test "it keeps polling, and the totals can be read as they grow" {
   })
 }
 
+test "a hidden file doesn't slow the polling of its machine" {
+  with_machines(["north"], () => {
+    Peers.files[("north", ".lock")] = ""
+    worker = start_command("{sync_forever} --interval 10s")
+    wait(5m)
+
+    Peers.files[("north", "a.csv")] = pines("N1")
+    wait(11s)
+    expect grand_total() == "1,0.500"
+    worker.signal(:kill)
+  })
+}
+
 test "it never gives up on a machine that's out of coverage" {
   with_machines(["north"], () => {
     Peers.files[("north", "a.csv")] = pines("N1")
