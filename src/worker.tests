@@ -152,6 +152,28 @@ test "a hidden file doesn't slow the polling of its machine" {
   })
 }
 
+test "however a file fails, a machine that answers is asked at least once in each interval" {
+  with_machines(["north"], () => {
+    Peers.files[("north", "a.csv")] = pines("N1")
+    match each(0..4) {
+      0 => Peers.broken_files["a.csv"] = each(403, 404, 412, 500)
+      1 => Peers.garbles = true
+      2 => Peers.listed_sizes["a.csv"] = 1 << 40
+      else => Peers.files[("north", "a/b")] = ""
+    }
+
+    interval = each(1s, 20s)
+    worker = start_command("{sync_forever} --interval {interval}")
+    for _ in 0..15 {
+      listings = Peers.listings
+      wait(interval + 500ms)
+      expect Peers.listings > listings
+    }
+
+    worker.signal(:kill)
+  })
+}
+
 test "it never gives up on a machine that's out of coverage" {
   with_machines(["north"], () => {
     Peers.files[("north", "a.csv")] = pines("N1")
