@@ -28,7 +28,7 @@
   then goes to the back of the line. So stalled machines slow the others down, but can't stop them.
   A kill or a power cut loses at most that request's bytes.
 - Delays double from 2 s to 5 min, less a random part of up to half. After a broken link they start
-  over if new bytes came.
+  over if new bytes came. If only a file failed, the wait is never longer than `--interval`.
 - `--once` gives up on a machine after five broken links with no new bytes between them, five
   visits in which a file went wrong, or five that each found a new or changed file while those that
   it first listed got no new bytes. Without it, the worker never gives up.

@@ -44,6 +44,7 @@ fn tend(collector: Collector, schedule: Schedule) -> Bool {
   loop {
     visit = collector.visit() catch Stopped(_) { return false }
     retries.note(visit)
+    retry_delay = backoff.with_jitter(retries.delay(), Random.below(1_000_000))
     pause = match schedule {
       :once if visit.is_complete() => return true
       :once if retries.are_used_up() => {
@@ -51,7 +52,8 @@ fn tend(collector: Collector, schedule: Schedule) -> Bool {
         return false
       }
       :polling(interval) if visit.is_complete() => interval
-      :once | :polling(_) => backoff.with_jitter(retries.delay(), Random.below(1_000_000))
+      :polling(interval) if not visit.has_failed_machine => min(retry_delay, interval)
+      :once | :polling(_) => retry_delay
     }
 
     if tasks.sleep(pause) is not :woke { return false }
