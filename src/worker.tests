@@ -256,6 +256,17 @@ test "a stop during any of the work on the disk lets it finish, so no byte is fe
   })
 }
 
+test "a stop doesn't wait for a long line of empty files" {
+  with_machines(["north"], () => {
+    for number in 0..100 { Peers.files[("north", "{number}.csv")] = "" }
+    set_disk_fault(:slow(100ms))
+    worker = start_command(sync_forever)
+    wait(2s)
+    worker.signal(:term)
+    expect worker.wait_for_exit(5s) == 0
+  })
+}
+
 test "a single run that's stopped says that it isn't complete" {
   with_machines(["north"], () => {
     set_peer("north", each(:stall, :down))
