@@ -29,6 +29,9 @@ pub fn Visit.is_complete(self) -> Bool { not @has_failed_machine and not @has_fa
 // The worker was told to stop, and what it had received is saved.
 pub data Stopped {}
 
+// A claim can name this, and not the call that it makes.
+fn is_stopping() -> Bool { tasks.is_canceled() }
+
 pub fn Collector.new(
   data: Path,
   machine: Str,
@@ -61,7 +64,7 @@ pub fn Collector.visit(self) -> Visit {
   }
 
   listed = @service.list_files() catch problem {
-    if tasks.is_canceled() { fail Stopped {} }
+    if is_stopping() { fail Stopped {} }
     Log.line("{@machine}: can't list its files: {problem}")
     return Visit { has_failed_machine: true }
   }
@@ -84,7 +87,7 @@ pub fn Collector.visit(self) -> Visit {
         tasks.uncanceled(forever, () => place.save(@partial_folder()))
       }
 
-      if tasks.is_canceled() { fail Stopped {} }
+      if is_stopping() { fail Stopped {} }
       Log.line("{@machine}: can't get {file.name}: {problem}")
       if problem is :link(_) { return Visit { ..visit, has_failed_machine: true } }
       visit.has_failed_file = true
@@ -105,6 +108,9 @@ fn Collector.uncollected(self, listed: [ListedFile]) -> List<ListedFile> {
 fn Collector.collect(self, file: ListedFile, edit visit: Visit) {
   // It only returns once the file has a receipt.
   claim if succeeds { Collector.count(_, file, _) returned _ }
+
+  // No file is begun after a stop, even one that needs no request.
+  claim before partial.open(_, _) { last is_stopping returned false }
 
   if not fleet.is_name(file.name) { fail Problem.bad_answer("that can't be a file's name") }
   if file.size > @max_file_size { fail Problem.too_large(file.size) }
