@@ -29,6 +29,9 @@ pub fn Visit.is_complete(self) -> Bool { not @has_failed_machine and not @has_fa
 // The worker was told to stop, and what it had received is saved.
 pub data Stopped {}
 
+// A stop ends a file's turn as a broken link does, whether or not a request is under way.
+const cut_by_stop = Problem.link("the worker is stopping")
+
 // A claim can name this, and not the call that it makes.
 fn is_stopping() -> Bool { tasks.is_canceled() }
 
@@ -112,6 +115,7 @@ fn Collector.collect(self, file: ListedFile, edit visit: Visit) {
   // No file is begun after a stop, even one that needs no request.
   claim before partial.open(_, _) { last is_stopping returned false }
 
+  if is_stopping() { fail cut_by_stop }
   if not fleet.is_name(file.name) { fail Problem.bad_answer("that can't be a file's name") }
   if file.size > @max_file_size { fail Problem.too_large(file.size) }
 
@@ -152,7 +156,7 @@ fn Collector.fetch_piece(
     DownloadSlots,
     () => @service.fetch(file, download.confirmed),
   ) catch _ {
-    fail Problem.link("it was canceled")  // A stop ends a request in the same way.
+    fail cut_by_stop
   }
 
   if not piece.bytes.is_empty() {
