@@ -3,7 +3,7 @@ import server/scenarios {
   Behavior, Peers, becomes_true, checkpoint, peer_address, power_loss, read_file, run_command,
   set_disk_fault, set_peer, set_peer_behavior, start_command, wait,
 }
-import ./forest { Forest, grand_total, pines, sync_forever, sync_once, with_machines }
+import ./forest { Forest, grand_total, pines, sync_forever, sync_once, version_of, with_machines }
 import ./main
 
 with scenarios, Peers = Forest {}
@@ -106,6 +106,42 @@ test "a listing that trickles without end holds up neither the other machines no
       // It gets five tries of ten minutes. Until the run ends, its lock keeps the next run out.
       expect worker.wait_for_exit(51m) == 1 and grand_total() == "2,1.000"
       expect worker.stderr().count("can't list its files: the link failed") == 5
+    },
+  )
+}
+
+// A machine that sends all of its file, and is gone for good before the chunk that ends the answer.
+fn serve_unended_file() {
+  contents = pines("N1 N2")
+  (version, size) = (version_of(contents), contents.size)
+  listing = "\{\"files\":[\{\"name\":\"a.csv\",\"version\":\"{version}\",\"size\":{size}\}]\}"
+  fields = "etag: \"{version}\"\r\ncontent-range: bytes 0-{size - 1}/{size}"
+  answers = [
+    "200 OK\r\nconnection: close\r\ncontent-length: {listing.size}\r\n\r\n{listing}",
+    "206 X\r\n{fields}\r\ntransfer-encoding: chunked\r\n\r\n{size.hex(2)}\r\n{contents}\r\n",
+  ]
+
+  listener = net.listen("127.0.0.1", 8701) catch e { panic("{e}") }
+  for answer in answers {
+    :ok(client) = listener.next_client() else return
+    client.add("HTTP/1.1 {answer}") catch e { panic("{e}") }
+    _ = tasks.sleep(10s)
+  }
+}
+
+test "a file whose bytes have all come is counted, even if its answer never ends" {
+  scenarios.run(
+    main.main,
+    autostart: false,
+    files: [("machines.json", `{"machines":[{"name":"north","url":"http://127.0.0.1:8701"}]}`)],
+    beside: serve_unended_file,
+    () => {
+      worker = start_command(sync_once)
+      wait(15s)
+      is_stopped = each(false, true)
+      if is_stopped { worker.signal(:term) }
+      exit_code = worker.wait_for_exit(5m)
+      expect grand_total() == "2,1.000" and exit_code == 0
     },
   )
 }
