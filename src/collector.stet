@@ -152,6 +152,9 @@ fn Collector.fetch_piece(
     download.confirmed == old download.confirmed + piece.bytes.size or fails io.Error
   }
 
+  // Trouble with the machine only ends a download that still lacks bytes.
+  claim if fails Problem(_) { download.confirmed < file.size }
+
   piece = semaphore.with_permit(
     DownloadSlots,
     () => @service.fetch(file, download.confirmed),
