@@ -167,7 +167,7 @@ fn Collector.fetch_piece(
     visit.advanced.add(file)
   }
 
-  if piece.problem is some(problem) { fail problem }
+  if piece.problem is some(problem) and download.confirmed < file.size { fail problem }
 }
 
 fn Collector.finish(self, file: ListedFile, download: partial.Partial) {
