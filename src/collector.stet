@@ -242,6 +242,7 @@ fn Collector.log_news(self, name: Str, news: News) {
 fn Collector.save_copy(self, shelf: Str, file: ListedFile, contents: [u8]) {
   claim if succeeds { io.save(_, contents, _) returned _ }
   claim before io.save(_, _, is_durable) { is_durable }
+  claim never uses files except [io.make_folders, io.save]
 
   folder: Path = "{@data}/{shelf}/{@machine}"
   io.make_folders(folder)

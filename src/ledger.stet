@@ -157,6 +157,7 @@ pub proof fn names_read_back(number: Int) {
 // Opens the ledger for the worker, which has to hold the folder's lock.
 pub fn open(data: Path) -> Ledger {
   claim before load(folder) { folder.bytes == data.bytes and io.sync returned _ }
+  claim before io.sync(folder) { folder.bytes == ledger_folder(data).bytes }
   claim if succeeds { last load returned loaded and identical(result, loaded) }
 
   io.make_folders(ledger_folder(data))
@@ -201,11 +202,15 @@ pub fn load(data: Path) -> Ledger {
 fn read_receipt(data: Path, number: Int) -> Receipt {
   // It reads the file that `save_receipt` wrote, and gets back just what was saved there.
   claim before io.read(path, _) { path.bytes == receipt_path(data, number).bytes }
-  claim if succeeds { io.read returned _ }
   claim every io.read(_, _) returned contents {
     every saved: Receipt {
       if json.spells(contents, saved) { succeeds and result == saved }
     }
+  }
+
+  // A file that isn't a receipt is never taken for one.
+  claim if succeeds {
+    any io.read(_, _) returned contents { json.means_as_saved(json.unmarked(contents), result) }
   }
 
   name = receipt_name(number)

@@ -25,6 +25,9 @@ claim never uses service.Service.fetch except [Collector.fetch_piece]
 claim never uses partial.Partial.append except [Collector.fetch_piece]
 claim never uses partial.save_confirmed except [partial.open, partial.Partial.append]
 
+// A download is only thrown away once it's checked, or when the listing no longer calls for it.
+claim never uses partial.discard except [Collector.finish, partial.keep_only]
+
 claim never uses files except [
   files.read,
   io.lock,

@@ -55,6 +55,8 @@ pub fn open(folder: Path, version: Version) -> Partial {
       and size == result.confirmed
   }
 
+  claim never uses files except [files.read, io.open_to_write, io.File.resize, save_confirmed]
+
   file = io.open_to_write(bytes_path(folder, version))
   confirmed = match read_confirmed(folder, version) {
     some(size) if size <= file.size() => size
@@ -98,6 +100,7 @@ fn save_confirmed(folder: Path, version: Version, confirmed: Size) {
   }
 
   claim if succeeds { io.save returned _ }
+  claim never uses files except [io.save]
 
   io.save(record_path(folder, version), json.encode(Progress { confirmed }))
 }
@@ -124,6 +127,8 @@ pub fn Partial.append(edit self, bytes: [u8]) {
   } else {
     @confirmed == old @confirmed
   }
+
+  claim never uses files except [io.File.write_at, io.File.sync, save_confirmed]
 
   size = @confirmed + bytes.size
   @file.write_at(@confirmed, bytes)
@@ -153,6 +158,8 @@ pub fn discard(folder: Path, version: Str) {
     path.bytes == record_path(folder, version).bytes
       or (path.bytes == bytes_path(folder, version).bytes and io.remove returned _)
   }
+
+  claim never uses files except [io.remove]
 
   io.remove(record_path(folder, version))
   io.remove(bytes_path(folder, version))
