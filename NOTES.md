@@ -6,6 +6,14 @@
   tree twice. Machines that each number from 1 have to put their serial number in front.
 - **May a later file correct a stem?** We take it that it may not. The species and volume that were
   counted first stand, and a file that disagrees is reported in the log.
+- **Should `--once` have a deadline?** It has none, so that a slow link gets through. A machine that
+  trickles a file can hold it for days, and its lock keeps out the next run. Stopping it is safe.
+- **Should a rejected file make `--once` and `totals` fail?** They only warn, so a script can't tell
+  from the exit code that the totals are too low.
+- **Should each machine have a share of the office's disk?** Only one file's size is limited, so a
+  machine with a great many files can fill the disk, which ends the worker.
+- **Should a no-break space around an identifier be ignored?** It isn't, so a machine that only
+  sometimes adds one has that tree counted twice. A change would have to cover the saved stems too.
 
 ## Rules that must always hold
 1. No tree is counted twice, whichever files repeat it and whenever the worker restarts.
@@ -20,10 +28,11 @@
 - One wrong row rejects a whole file. It isn't fetched again until it changes, and until then
   `totals` warns that it isn't counted. A rejected file doesn't change the exit code.
 - Stems stay counted when a later version leaves them out, or the machine deletes the file.
-- Identifiers and species are compared exactly, apart from spaces around them, so `Pine` isn't `pine`.
+- Identifiers and species are compared exactly, apart from ASCII spaces and tabs around them, so
+  `Pine` isn't `pine`.
 - A partial copy is thrown away when the machine's listing no longer has its version, or when its
-  record or its checksum is wrong. A file that changes faster than it downloads is only collected
-  once it settles.
+  record or its checksum is wrong. That includes a whole one that a kill kept from being counted. A
+  file that changes faster than it downloads is only collected once it settles.
 - A machine holds a slot for one request, of at most 1 MiB or a minute plus twice `--timeout`, and
   then goes to the back of the line. So stalled machines slow the others down, but can't stop them.
   A kill or a power cut loses at most that request's bytes.
@@ -37,7 +46,8 @@
   that hadn't had their turn, and then the rest, as they're listed.
 - A file isn't fetched if its name is empty, is over 255 bytes, starts with a dot, or has a slash, a
   backslash or a control character. That's logged as a failure. The same goes for a machine's name,
-  which is refused at the start.
+  which is refused at the start. Nor is a file fetched if a server might decode its name into
+  something unsafe, as with `%2e%2e` or `a%00b`.
 - A listing may have up to 16 MiB, and may take ten minutes, or twenty times `--timeout` if that's
   longer. After that it counts as a broken link.
 - Any failure of the office's disk ends the worker, and so does a missing or unreadable receipt.
@@ -45,4 +55,6 @@
   listed.
 - A signal that comes while the worker is still opening the ledger ends it at once, with that
   signal's exit code. It has received nothing by then.
+- Every machine may have a connection and a file open at once, whatever `--slots` is. Reaching the
+  system's hard limit on open files ends the worker.
 - The machines aren't sent any credentials.

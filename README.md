@@ -76,8 +76,9 @@ The numbers are those of the rules in NOTES.md.
 - A listed file is only passed over if that version of it has a receipt. A machine is only called
   collected once each file that it listed has one, which may say that the file was rejected.
 
-Only tested: reading a file's rows, where its copy goes, printing the totals, the exit code, and
-that the machines take turns to record their receipts in the one ledger.
+Only tested: reading a listing and a file's rows, where its copy goes, printing the totals, the exit
+code, that a file that keeps changing or failing doesn't hold up the machine's others, and that the
+machines take turns to record their receipts in the one ledger.
 
 **Only whole files of one version count (3, 4).** The SHA-256 is checked on every download. It's
 proved that the bytes that are counted have the checksum that their receipt names, and that bytes
@@ -94,11 +95,14 @@ misbehaves. Throwing away the partial copy of a changed file is only tested.
 Only tested: that the HTTP request asks for that range, and that an answer with another is refused.
 
 **Stopping loses nothing (6).** It's proved that all the bytes that a fetch returns are confirmed,
-unless saving them fails. It's only tested that a stop makes a fetch return what it has, and that it
-doesn't interrupt the work on the disk.
+unless saving them fails, and that the worker looks for a stop before it begins a file. It's only
+tested that a stop makes a fetch return what it has, and that it doesn't interrupt the work on the
+disk.
 
 **A stalled machine doesn't stop the others (7).** This is only tested, as are timeouts, delays and
 slots. The tests have more stalled machines than slots, and answers and listings that never end.
+It's proved that nothing is fetched of a file whose listed size is over the limit. That the limit is
+`--max-file-size`, and that a single run ends, are only tested.
 
 The compiler checks that only the functions that these proofs are about can add to the ledger,
 confirm bytes or write a file. The proofs stop at the calls that the worker makes. They take it that
