@@ -1,20 +1,5 @@
 # Notes
 
-## Open questions
-- **Is a stem's identifier unique across the fleet, or only on its machine?** We take it to be
-  unique across the fleet, so that renaming a machine or copying a file to another can't count a
-  tree twice. Machines that each number from 1 have to put their serial number in front.
-- **May a later file correct a stem?** We take it that it may not. The species and volume that were
-  counted first stand, and a file that disagrees is reported in the log.
-- **Should `--once` have a deadline?** It has none, so that a slow link gets through. A machine that
-  trickles a file can hold it for days, and its lock keeps out the next run. Stopping it is safe.
-- **Should a rejected file make `--once` and `totals` fail?** They only warn, so a script can't tell
-  from the exit code that the totals are too low.
-- **Should each machine have a share of the office's disk?** Only one file's size is limited, so a
-  machine with a great many files can fill the disk, which ends the worker.
-- **Should a no-break space around an identifier be ignored?** It isn't, so a machine that only
-  sometimes adds one has that tree counted twice. A change would have to cover the saved stems too.
-
 ## Rules that must always hold
 1. No tree is counted twice, whichever files repeat it and whenever the worker restarts.
 2. No tree is lost: every stem of a complete, readable file ends up in the totals, and stays there.
@@ -28,8 +13,9 @@
 - One wrong row rejects a whole file. It isn't fetched again until it changes, and until then
   `totals` warns that it isn't counted. A rejected file doesn't change the exit code.
 - Stems stay counted when a later version leaves them out, or the machine deletes the file.
-- Identifiers and species are compared exactly, apart from ASCII spaces and tabs around them, so
-  `Pine` isn't `pine`.
+- The first reading of a stem stands. A later file that disagrees about its species or volume is
+  reported in the log.
+- Species are compared as identifiers are, so `Pine` isn't `pine`.
 - A partial copy is thrown away when the machine's listing no longer has its version, or when its
   record or its checksum is wrong. That includes a whole one that a kill kept from being counted. A
   file that changes faster than it downloads is only collected once it settles.
@@ -50,6 +36,8 @@
   something unsafe, as with `%2e%2e` or `a%00b`.
 - A listing may have up to 16 MiB, and may take ten minutes, or twenty times `--timeout` if that's
   longer. After that it counts as a broken link.
+- Machines have no share of the office's disk. Only one file's size is limited, so a machine with a
+  great many files can fill it.
 - Any failure of the office's disk ends the worker, and so does a missing or unreadable receipt.
   The loss of the newest receipts isn't noticed, but their files are fetched again if they're still
   listed.

@@ -36,6 +36,12 @@ SIGINT or SIGHUP, and then saves what it has received.
 The exit code is 1 if a `--once` run left files behind, 2 for a wrong option or list of machines,
 and 3 if the data folder is full, damaged, missing or in use by another worker.
 
+`--once` has no deadline, so that a slow link gets through. A machine that trickles a file can hold
+a run for days, and its lock keeps out the next. To bound a run, send it SIGTERM, as this does after
+two hours. It saves what it has received, and exits with 1 if it wasn't done.
+
+    timeout --preserve-status 2h tmp/main sync --data tmp/data --machines tmp/machines.json --once
+
 ## The machine's service
 
 - `GET /files` answers `{"files": [{"name": "monday.csv", "version": "…", "size": 52}]}`. A version
@@ -45,8 +51,12 @@ and 3 if the data folder is full, damaged, missing or in use by another worker.
   412 if the file has changed, and 404 if it's gone.
 
 A production file is UTF-8 CSV that ends with a line break. It has the columns `stem`, `species` and
-`volume`, and any others are ignored. **A stem's identifier has to be unique across the fleet.** A
-volume is in cubic meters, from 0 to 10,000, with at most three decimals.
+`volume`, and any others are ignored. A volume is in cubic meters, from 0 to 10,000, with at most
+three decimals.
+
+**A stem's identifier has to be unique across the fleet,** so machines that each number from 1 have
+to put their serial number in front. Identifiers are compared exactly, apart from ASCII spaces and
+tabs around them. So a no-break space makes another identifier, which is counted as another tree.
 
 ## The data folder
 

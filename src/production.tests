@@ -13,6 +13,11 @@ test "the order of columns, extra columns, spaces and line endings make no diffe
     == [Stem { id: "H1-1", species: "pine", volume: 0.5 }]
 }
 
+test "only ASCII spaces and tabs around an identifier are ignored" {
+  stems = parse("{header} \tH1-1\t ,pine,1\nH1-1\u{a0},pine,1\n")
+  expect stems.map(stem => stem.id) == ["H1-1", "H1-1\u{a0}"]
+}
+
 test "extra columns may share a name" {
   expect parse("stem,species,volume,log,log\nH1-1,pine,0.5,4.3,3.7\n")
     == [Stem { id: "H1-1", species: "pine", volume: 0.5 }]
