@@ -1,6 +1,9 @@
 // A ledger that loses receipts, as it does when an older backup is restored.
-import server/scenarios { Peers, main_host, read_file, remove_file, run_command, write_file }
-import ./forest { Forest, grand_total, sync_once, with_machines }
+import server/scenarios {
+  Peers, main_host, power_loss, read_file, remove_file, run_command, start_command, wait,
+  write_file,
+}
+import ./forest { Forest, grand_total, pines, sync_forever, sync_once, with_machines }
 
 with scenarios, Peers = Forest {}
 
@@ -77,5 +80,55 @@ test "a ledger that's restored alone opens, and is guarded from its next sync on
     expect run_command(sync_once).exit_code == 0
     remove_file(receipt_path(2))
     expect_damage_at("00000002.json")
+  })
+}
+
+// A file that a machine has for one day, and whether its receipt is lost later.
+data File { is_north: Bool, is_readable: Bool, is_lost: Bool }
+type Files = List<File> where it.size <= 2
+data Day { files: Files, begins_with_ledger_alone: Bool, ends_in_power_cut: Bool }
+type Days = List<Day> where 1 <= it.size <= 3
+
+test "however a ledger grew, it gives the same totals or names the first receipt that it lost" (
+  days: Days,
+) {
+  set_time_limit(120s)
+  with_machines(["north", "south"], () => {
+    var receipts = List<Text>()
+    for day in days {
+      if day.begins_with_ledger_alone {
+        remove_folder("data")
+        put_back(receipts)
+      }
+
+      Peers.files.clear()
+      for at, file in day.files {
+        id = "s{receipts.size + at}"
+        machine = if file.is_north { "north" } else { "south" }
+        Peers.files[(machine, id)] = if file.is_readable { pines(id) } else { "no header\n" }
+      }
+
+      if day.ends_in_power_cut {
+        _ = start_command(sync_forever)
+        wait(10s)
+        power_loss()
+      } else {
+        _ = run_command(sync_once)
+      }
+
+      for _ in day.files {
+        receipts.push(read_file(receipt_path(receipts.size + 1)) else panic("it was saved"))
+      }
+    }
+
+    files = days.flat_map(day => day.files)
+    for at, file in files {
+      if file.is_lost { remove_file(receipt_path(at + 1)) }
+    }
+
+    if files.find_where(file => file.is_lost) is some(at) { expect_damage_at(receipt_name(at + 1)) }
+
+    put_back(receipts)
+    expect grand_total().starts_with("{files.count(file => file.is_readable)},")
   })
 }
