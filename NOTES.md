@@ -8,6 +8,8 @@
 5. A download resumes only from bytes that are confirmed as safely saved.
 6. Stopping the worker loses none of the bytes that it has received.
 7. A machine that's stalled or out of reach doesn't keep the others from being collected.
+8. A ledger that has lost receipts never gives totals, within the limit that README.md gives.
+9. No kill, power cut, failed save or `totals` beside `sync` makes a whole ledger look damaged.
 
 ## Other rules
 - One wrong row rejects a whole file. It isn't fetched again until it changes, and until then
@@ -38,9 +40,8 @@
   longer. After that it counts as a broken link.
 - Machines have no share of the office's disk. Only one file's size is limited, so a machine with a
   great many files can fill it.
-- Any failure of the office's disk ends the worker, and so does a missing or unreadable receipt.
-  The loss of the newest receipts isn't noticed, but their files are fetched again if they're still
-  listed.
+- Any failure of the office's disk ends the worker. An unreadable receipt or `receipt-count.json` is
+  damage, as a missing receipt is. The worker only looks for damage when it starts.
 - A signal that comes while the worker is still opening the ledger ends it at once, with that
   signal's exit code. It has received nothing by then.
 - Every machine may have a connection and a file open at once, whatever `--slots` is. Reaching the

@@ -66,6 +66,20 @@ tabs around them. So a no-break space makes another identifier, which is counted
 | `rejected/MACHINE/NAME` | The latest version that arrived whole but couldn't be read |
 | `partial/MACHINE/` | Downloads under way, each with a record of how much is safely saved, and a bookmark of whose turn is next |
 | `ledger/` | A receipt for each collected version, with its new stems. Back this up |
+| `receipt-count.json` | How many receipts `ledger/` has to have |
+
+If the ledger has lost a receipt, as when an older backup is restored, both commands exit with 3 and
+name the first that's missing. They print no totals and fetch nothing. Putting the receipts back
+mends it.
+
+**To go on without the newest receipts, or all of them,** delete `receipt-count.json`. The totals
+then lack their stems, unless a machine still lists them. New receipts take the lost ones' numbers,
+so don't put those back afterwards.
+
+A folder with no `receipt-count.json` opens as it is, and is only guarded from its next `sync` on.
+That's one from an older version, or one that holds only a restored `ledger/`. A receipt that's saved
+just before a kill, a power cut or a failed save may wait until then too. Nor is a loss noticed if
+an older count is restored along with the ledger, so restore `ledger/` and leave the count alone.
 
 Every counted stem is kept in memory, at 150 to 250 MB for each million. A file of five million stems
 took 4 s and 1.7 GB to collect over loopback. While it's read, a file of very short rows can take

@@ -1,6 +1,9 @@
 // The saved record of what has been counted: a numbered receipt in DATA/ledger for each version of
 // each file. One atomic save both marks a file as done and counts its stems, so no crash can leave
 // one without the other. The totals aren't saved, but added up from the receipts at each start.
+//
+// A ledger that has lost its newest receipts looks whole, so their count is saved outside it, in
+// DATA/receipt-count.json. The count may lag behind the receipts, but is never ahead of them.
 import io
 import json { Json }
 import semaphore
@@ -16,6 +19,10 @@ pub data Receipt {
 }
 
 pub Receipt is Json { is_saved = true }
+
+data Count { receipts: Size }
+
+Count is Json { is_saved = true }
 
 // The version of a file that was collected last.
 pub data Collected { version: Text, rejection: Text? }
@@ -48,10 +55,10 @@ spec fn stems_of(receipts: [Receipt]) -> [Stem] { receipts.flat_map(receipt => r
 pub shared port Books = Ledger
 pub shared port RecordingTurn = semaphore.Semaphore
 
-pub data Damaged { receipt: Text, reason: Text }
+pub data Damaged { file: Text, reason: Text }
 
 pub Damaged is Shown {
-  fn text(self) -> LogLine { "the ledger is damaged at {@receipt}: {@reason}" }
+  fn text(self) -> LogLine { "the ledger is damaged at {@file}: {@reason}" }
 }
 
 pub fn Ledger.has(self, machine: Text, file: Text, version: Str) -> Bool {
@@ -118,11 +125,19 @@ pub fn record(data: Path, receipt: Receipt) -> News {
   claim if succeeds { save_receipt returned _ and Books.apply called }
   claim save_receipt.calls.size <= 1 and Books.apply.calls.size <= 1
 
+  // The saved count is raised to this receipt's number, but only once that's safely saved.
+  claim if succeeds { save_count returned _ }
+  claim before save_count(folder, count) {
+    folder.bytes == data.bytes and last save_receipt(_, number, _) returned _ and count == number
+  }
+
   semaphore.with_permit(RecordingTurn, () => {
     news = Books.news(receipt.stems)
     trimmed = Receipt { ..receipt, stems: news.stems }
-    save_receipt(data, Books.next_number(), trimmed)
+    number = Books.next_number()
+    save_receipt(data, number, trimmed)
     Books.apply(trimmed)
+    save_count(data, number)
     news
   })
 }
@@ -138,6 +153,21 @@ fn save_receipt(data: Path, number: Int, receipt: Receipt) {
 
   io.save_new(receipt_path(data, number), json.encode(receipt))
 }
+
+fn save_count(data: Path, receipts: Size) {
+  claim before io.save(path, saved, durable) {
+    path.bytes == count_path(data).bytes and json.spells(saved, Count { receipts }) and durable
+  }
+
+  claim if succeeds { io.save returned _ }
+  claim never uses files except [io.save]
+
+  io.save(count_path(data), json.encode(Count { receipts }))
+}
+
+const count_name = "receipt-count.json"
+
+fn count_path(data: Path) -> Path { "{data}/{count_name}" }
 
 fn ledger_folder(data: Path) -> Path { "{data}/ledger" }
 
@@ -156,21 +186,45 @@ pub proof fn names_read_back(number: Int) {
 
 // Opens the ledger for the worker, which has to hold the folder's lock.
 pub fn open(data: Path) -> Ledger {
-  claim before load(folder) { folder.bytes == data.bytes and io.sync returned _ }
-  claim before io.sync(folder) { folder.bytes == ledger_folder(data).bytes }
+  claim before load(folder) {
+    folder.bytes == data.bytes
+      and any io.sync(synced) returned _ { synced.bytes == ledger_folder(data).bytes }
+  }
+
   claim if succeeds { last load returned loaded and identical(result, loaded) }
 
-  io.make_folders(ledger_folder(data))
+  // The saved count catches up with the receipts, and isn't touched if they can't be loaded.
+  claim before read_count(folder) { folder.bytes == data.bytes }
+  claim before save_count(folder, count) {
+    folder.bytes == data.bytes and last load returned loaded and count == loaded.receipts.size
+  }
 
-  // The last run may have been killed before it synced a receipt's name.
+  claim if succeeds {
+    save_count returned _ or any read_count(_) returned count { count >= result.receipts.size }
+  }
+
+  // A lost folder isn't made again, since an empty one would be in the way of its backup.
+  saved_count = read_count(data)
+  if saved_count == 0 { io.make_folders(ledger_folder(data)) }
+
+  // The last run may have been killed before it synced the name of a receipt or of the count.
   io.sync(ledger_folder(data))
-  load(data)
+  io.sync(data)
+
+  ledger = load(data)
+  if ledger.receipt_count > saved_count { save_count(data, ledger.receipt_count) }
+  ledger
 }
 
 // Needs no lock, since receipts are saved in order and never change. It fails at one that's
 // missing or unreadable, because the totals would be too low without it.
 pub fn load(data: Path) -> Ledger {
-  // It goes as far as the highest number in the folder.
+  // It goes as far as the saved count, and as the highest number in the folder.
+  claim before read_count(folder) { folder.bytes == data.bytes }
+  claim if succeeds {
+    any read_count(_) returned count { count <= result.receipts.size }
+  }
+
   claim if succeeds {
     any io.list_names(folder) returned names {
       folder.bytes == ledger_folder(data).bytes
@@ -188,15 +242,46 @@ pub fn load(data: Path) -> Ledger {
 
   claim never uses files except [files.read]
 
-  last = io.list_names(ledger_folder(data)).filter_map(name => receipt_number(name)).max() else 0
+  saved_count = read_count(data)
+  names = io.list_names(ledger_folder(data)) catch e {
+    if saved_count == 0 or e.reason is not :missing { fail e }
+    fail Damaged { file: receipt_name(1), reason: "it's missing, with its whole folder" }
+  }
+
+  highest = names.filter_map(name => receipt_number(name)).max() else 0
   var ledger = Ledger {}
-  for number in 1..=last {
+  for number in 1..=max(highest, saved_count) {
     invariant ledger.receipts.size == number - 1
 
     ledger.apply(read_receipt(data, number))
   }
 
   ledger
+}
+
+// A folder that has no count, such as one with only a restored ledger, is taken as it is.
+fn read_count(data: Path) -> Size {
+  // It reads the file that `save_count` wrote, and gets back the count that was saved there.
+  claim before io.read(path, _) { path.bytes == count_path(data).bytes }
+  claim every io.read(_, _) returned contents {
+    every saved: Count {
+      if json.spells(contents, saved) { succeeds and result == saved.receipts }
+    }
+  }
+
+  // A count that can't be read is never taken for a missing one.
+  claim if succeeds {
+    io.read failed io.Error { reason: :missing, .. } or any io.read(_, _) returned contents {
+      json.means_as_saved(json.unmarked(contents), Count { receipts: result })
+    }
+  }
+
+  contents = io.read(count_path(data)) catch io.Error { reason: :missing, .. } { return 0 }
+  count = json.decode_saved<Count>(contents) catch e {
+    fail Damaged { file: count_name, reason: "{e}" }
+  }
+
+  count.receipts
 }
 
 fn read_receipt(data: Path, number: Int) -> Receipt {
@@ -215,8 +300,8 @@ fn read_receipt(data: Path, number: Int) -> Receipt {
 
   name = receipt_name(number)
   contents = io.read(receipt_path(data, number)) catch io.Error { reason: :missing, .. } {
-    fail Damaged { receipt: name, reason: "it's missing" }
+    fail Damaged { file: name, reason: "it's missing" }
   }
 
-  json.decode_saved<Receipt>(contents) catch e { fail Damaged { receipt: name, reason: "{e}" } }
+  json.decode_saved<Receipt>(contents) catch e { fail Damaged { file: name, reason: "{e}" } }
 }

@@ -83,6 +83,27 @@ test "a ledger that's restored alone opens, and is guarded from its next sync on
   })
 }
 
+test "removing the count is how to go on without the lost receipts" {
+  with_machines(["north"], () => {
+    _ = collect_two_days()
+    is_all_lost = each(false, true)
+    if is_all_lost { remove_folder("data/ledger") } else { remove_file(receipt_path(2)) }
+    remove_file("data/receipt-count.json")
+
+    Peers.files[("north", "wed.csv")] = pines("H1-3")
+    expect run_command(sync_once).exit_code == 0
+    expect grand_total() == if is_all_lost { "1,0.500" } else { "2,0.912" }
+  })
+}
+
+test "a count that can't be read isn't taken for none" {
+  with_machines(["north"], () => {
+    _ = collect_two_days()
+    write_file("data/receipt-count.json", each("", `{}`, `{"receipts":-1}`))
+    expect_damage_at("receipt-count.json")
+  })
+}
+
 // A file that a machine has for one day, and whether its receipt is lost later.
 data File { is_north: Bool, is_readable: Bool, is_lost: Bool }
 type Files = List<File> where it.size <= 2

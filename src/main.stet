@@ -18,6 +18,7 @@ import ./worker
 claim never uses ledger.record except [Collector.count]
 claim never uses ledger.save_receipt except [ledger.record]
 claim never uses Books.apply except [ledger.record, ledger.load]
+claim never uses ledger.save_count except [ledger.record, ledger.open]
 
 // Bytes are only fetched and confirmed a piece at a time, and nothing else writes or removes a
 // file.
@@ -34,6 +35,7 @@ claim never uses files except [
   io.make_folders,
   io.sync,
   ledger.save_receipt,
+  ledger.save_count,
   partial.open,
   partial.Partial.append,
   partial.discard,
