@@ -1,6 +1,7 @@
 // The whole program under kills, power cuts, a failing disk and a bad network.
 import server/scenarios {
-  Peers, power_loss, read_file, run_command, set_disk_fault, set_peer, start_command, wait,
+  Peers, check_all_or_nothing, check_concurrent, power_loss, remove_file, read_file, run_command,
+  set_disk_fault, set_peer, start_command, wait,
 }
 import ./forest { Forest, grand_total, pines, sync_forever, sync_once, version_of, with_machines }
 
@@ -55,6 +56,32 @@ test "whatever fails while one version replaces another, they aren't mixed" {
 
     expect_clean_run()
     expect grand_total() == "3,1.500" and read_file("data/files/north/a.csv") == pines("N1 N2 N3")
+  })
+}
+
+// Leaves one receipt, with its count or as an older version would, and a new file on the machine.
+fn collect_first_of_two() {
+  Peers.files[("north", "a.csv")] = pines("N1")
+  expect_clean_run()
+  if each(false, true) { remove_file("data/receipt-count.json") }
+  Peers.files[("north", "b.csv")] = pines("N2")
+}
+
+test "no kill, power cut or failed save makes a whole ledger look damaged, even in the next run" {
+  set_time_limit(120s)
+  with_machines(["north"], () => {
+    collect_first_of_two()
+    check_all_or_nothing(sync_once, reads: ["totals --data data"])
+  })
+}
+
+test "nor does reading the totals at any point of a sync, or a sync at any point of that" {
+  set_time_limit(120s)
+  with_machines(["north"], () => {
+    collect_first_of_two()
+    totals = "totals --data data"
+    (first, second) = each((sync_once, totals), (totals, sync_once))
+    check_concurrent(first, second, reads: [totals])
   })
 }
 

@@ -29,6 +29,31 @@ test "totals adds up the receipts" {
   })
 }
 
+const monday = """
+  \{"machine":"north","file":"mon.csv",
+    "version":"c229361347907ece187e5db26691f79d017d1e682cb4921d16994c8c0441c1bf",
+    "stems":[\{"id":"H1-1","species":"pine","volume":0.412\}]\}
+  """
+
+const tuesday = """
+  \{"machine":"north","file":"tue.csv",
+    "version":"5e190368e3378df397429e5c3194f4dd0e19f1816ca133a6a472773ad4a847ec",
+    "stems":[\{"id":"H1-2","species":"spruce","volume":0.8\}]\}
+  """
+
+test "a ledger with no count opens as it is, unless it has a gap" {
+  with_receipts(() => {
+    write_file("data/ledger/00000001.json", monday)
+    write_file("data/ledger/00000002.json", tuesday)
+    expect run_command("totals --data data")
+      == CommandResult { stdout: "species,stems,volume\npine,1,0.412\nspruce,1,0.800\n,2,1.212\n" }
+
+    remove_file("data/ledger/00000001.json")
+    run = run_command("totals --data data")
+    expect run.exit_code == 3 and run.stdout == "" and run.stderr.contains("00000001.json")
+  })
+}
+
 test "a damaged ledger gives an error, and not totals that are too low" {
   with_receipts(() => {
     if each(true, false) {
