@@ -27,6 +27,9 @@ Count is Json { is_saved = true }
 // The version of a file that was collected last.
 pub data Collected { version: Text, rejection: Text? }
 
+// What has become of one version of a file.
+pub type Outcome = uncollected | counted | rejected(reason: Text)
+
 pub port type Ledger {
   pub readonly tally: Tally = Tally.new(),
   pub readonly files: Map<(Text, Text), Collected> = Map(),  // by machine and name
@@ -70,6 +73,22 @@ pub fn Ledger.has(self, machine: Text, file: Text, version: Str) -> Bool {
   }
 
   @files.get((machine, file))?.version == version
+}
+
+pub fn Ledger.outcome(self, machine: Text, file: Text, version: Str) -> Outcome {
+  // It's only called counted if this very version has a receipt that isn't for a rejection.
+  claim if result is :counted {
+    any receipt in @receipts {
+      receipt.machine == machine
+        and receipt.file == file
+        and receipt.version == version
+        and receipt.rejection is none
+    }
+  }
+
+  collected = @files.get((machine, file)) else return :uncollected
+  if collected.version != version { return :uncollected }
+  if collected.rejection is some(reason) { :rejected(reason) } else { :counted }
 }
 
 pub fn Ledger.total(self) -> Total { @tally.total }

@@ -7,6 +7,7 @@ import tasks
 import ./collector { Collector, DownloadSlots, Stopped }
 import ./ledger { Books, RecordingTurn }
 import ./retries { Retries }
+import ./service { Service }
 
 pub type Schedule = once | polling(interval: Duration)
 
@@ -39,6 +40,14 @@ pub fn run(data: Path, take collectors: List<Collector>, slots: Size, schedule: 
 // Returns true if it collected all of the machine's files, in a run that's meant to end then.
 fn tend(collector: Collector, schedule: Schedule) -> Bool {
   claim if succeeds and result { last Collector.visit returned visit and visit.is_complete() }
+
+  // It only reports success if each file in the machine's last listing has been read and counted.
+  claim if succeeds and result {
+    last Service.list_files(_) returned listed
+      and every file in listed {
+        Books.outcome(collector.machine, file.name, file.version) returned :counted
+      }
+  }
 
   var retries = Retries.new()
   loop {
