@@ -10,10 +10,15 @@
 7. A machine that's stalled or out of reach doesn't keep the others from being collected.
 8. A ledger that has lost receipts never gives totals, within the limit that README.md gives.
 9. No kill, power cut, failed save or `totals` beside `sync` makes a whole ledger look damaged.
+10. `sync --once` exits with 0 only if every file in each machine's last listing has been read and
+    counted.
 
 ## Other rules
 - One wrong row rejects a whole file. It isn't fetched again until it changes, and until then
-  `totals` warns that it isn't counted. A rejected file doesn't change the exit code.
+  `totals` warns that it isn't counted.
+- `--once` doesn't wait or retry for a rejected file. When it's done with a machine, even after a
+  stop or giving up, it logs each rejected file in the last listing that it got, with the reason.
+  Without `--once`, a rejection is only logged when it happens. It never makes `totals` fail.
 - Stems stay counted when a later version leaves them out, or the machine deletes the file.
 - The first reading of a stem stands. A later file that disagrees about its species or volume is
   reported in the log.

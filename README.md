@@ -34,7 +34,9 @@ SIGINT or SIGHUP, and then saves what it has received.
 | `--max-file-size` | `134217728` (128 MiB) | A file with more bytes is logged as a failure, and isn't fetched |
 
 The exit code is 1 if a `--once` run left files behind, 2 for a wrong option or list of machines,
-and 3 if the data folder is full, damaged, missing or in use by another worker.
+and 3 if the data folder is full, damaged, missing or in use by another worker. A rejected file is
+one that's left behind, so every `--once` run logs it and exits with 1 until the machine mends or
+deletes it.
 
 `--once` has no deadline, so that a slow link gets through. A machine that trickles a file can hold
 a run for days, and its lock keeps out the next. To bound a run, send it SIGTERM, as this does after

@@ -48,14 +48,13 @@ fn Collector.partial_folder(self) -> Path { "{@data}/partial/{@machine}" }
 
 // Trouble with the machine is logged and returned. It only fails for trouble at the office,
 // or a stop. A stop ends the waits for the network, but never work on the disk.
-pub fn Collector.visit(self) -> Visit {
+// If the machine can be listed, that replaces `listed`, however the visit ends.
+pub fn Collector.visit(self, edit listed: List<ListedFile>) -> Visit {
   // A visit is only called complete if each listed file had a receipt already, or got one.
   claim if succeeds and result.is_complete() {
-    any Service.list_files(_) returned listed {
-      every file in listed {
-        Books.has(@machine, file.name, file.version) returned true
-          or Collector.collect(_, file, _) returned _
-      }
+    last Service.list_files(_) returned files and listed == files and every file in files {
+      Books.has(@machine, file.name, file.version) returned true
+        or Collector.collect(_, file, _) returned _
     }
   }
 
@@ -98,6 +97,24 @@ pub fn Collector.visit(self) -> Visit {
   }
 
   visit
+}
+
+// Logs each of these files that was rejected. Returns true only if all of them were counted.
+pub fn Collector.report_rejected(self, listed: [ListedFile]) -> Bool {
+  claim if result {
+    every file in listed {
+      Books.outcome(@machine, file.name, file.version) returned :counted
+    }
+  }
+
+  var is_counted = true
+  for file in listed {
+    outcome = Books.outcome(@machine, file.name, file.version)
+    if outcome is not :counted { is_counted = false }
+    if outcome is :rejected(reason) { Log.line("{@machine}: {file.name} isn't counted: {reason}") }
+  }
+
+  is_counted
 }
 
 fn Collector.uncollected(self, listed: [ListedFile]) -> List<ListedFile> {

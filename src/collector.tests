@@ -39,7 +39,8 @@ test "an unreadable file is set aside and reported until it changes" {
     expect run_command(sync_once).stderr.contains("rejected a.csv")
     expect read_file("data/rejected/north/a.csv") == broken
     expect run_command("totals --data data").stderr.contains("a.csv isn't counted")
-    expect run_command(sync_once).stderr == "" and grand_total() == "0,0.000"
+    expect run_command(sync_once).stderr == run_command("totals --data data").stderr
+    expect grand_total() == "0,0.000"
 
     Peers.files[("north", "a.csv")] = pines("N1 N2")
     _ = run_command(sync_once)

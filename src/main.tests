@@ -54,6 +54,21 @@ test "a ledger with no count opens as it is, unless it has a gap" {
   })
 }
 
+test "totals warns of a rejected file, and still succeeds" {
+  with_receipts(() => {
+    rejected = """
+      \{"machine":"north","file":"tue.csv",
+        "version":"5764a5639563c7a90790c2adc410adf4984e30db9235dc1379cb989e651ae1ab","stems":[],
+        "rejection":"volume: must be from 0 to 10000, with at most 3 decimals, on line 3"\}
+      """
+    write_file("data/ledger/00000001.json", monday)
+    write_file("data/ledger/00000002.json", rejected)
+    run = run_command("totals --data data")
+    expect run.exit_code == 0 and run.stderr.contains("tue.csv")
+    expect run.stdout == "species,stems,volume\npine,1,0.412\n,1,0.412\n"
+  })
+}
+
 test "a damaged ledger gives an error, and not totals that are too low" {
   with_receipts(() => {
     if each(true, false) {

@@ -7,7 +7,7 @@ import tasks
 import ./collector { Collector, DownloadSlots, Stopped }
 import ./ledger { Books, RecordingTurn }
 import ./retries { Retries }
-import ./service { Service }
+import ./service { ListedFile, Service }
 
 pub type Schedule = once | polling(interval: Duration)
 
@@ -20,8 +20,12 @@ pub AlreadyRunning is Shown {
 // After a signal there's only saving left to do, so this is for a disk that hangs.
 const time_to_stop = 30s
 
-// Returns false if a single run ended without all of the machines' files.
+// Returns false if a single run ended with any of the machines' files uncounted.
 pub fn run(data: Path, take collectors: List<Collector>, slots: Size, schedule: Schedule) -> Bool {
+  claim if succeeds and result and schedule is :once {
+    every machine in old collectors { tend(machine, _) returned true }
+  }
+
   io.make_folders(data)
   _lock = io.lock("{data}/", 0s) catch io.Error { reason: :busy, .. } { fail AlreadyRunning {} }
 
@@ -33,25 +37,36 @@ pub fn run(data: Path, take collectors: List<Collector>, slots: Size, schedule: 
     })
 
     if signal is not none { Log.line("stopped, with all progress saved") }
-    schedule is :polling(_) or results.all(is_complete => is_complete)
+    schedule is :polling(_) or results.all(is_counted => is_counted)
   }
 }
 
-// Returns true if it collected all of the machine's files, in a run that's meant to end then.
+// Returns true if it counted all of the machine's files, in a run that's meant to end then.
 fn tend(collector: Collector, schedule: Schedule) -> Bool {
   claim if succeeds and result { last Collector.visit returned visit and visit.is_complete() }
 
   // It only reports success if each file in the machine's last listing has been read and counted.
   claim if succeeds and result {
-    last Service.list_files(_) returned listed
-      and every file in listed {
-        Books.outcome(collector.machine, file.name, file.version) returned :counted
-      }
+    last Service.list_files(_) returned listed and every file in listed {
+      Books.outcome(collector.machine, file.name, file.version) returned :counted
+    }
   }
 
+  var listed = List<ListedFile>()
+  is_collected = keep_visiting(collector, schedule, edit listed)
+  if schedule is :polling(_) { return false }
+
+  // The rejected files are reported even if the run was stopped, or gave up on the machine.
+  is_counted = collector.report_rejected(listed)
+  is_collected and is_counted
+}
+
+// Returns true once each listed file has a receipt, in a run that's meant to end then. However it
+// ends, `listed` is the machine's last listing.
+fn keep_visiting(collector: Collector, schedule: Schedule, edit listed: List<ListedFile>) -> Bool {
   var retries = Retries.new()
   loop {
-    visit = collector.visit() catch Stopped(_) { return false }
+    visit = collector.visit(edit listed) catch Stopped(_) { return false }
     retries.note(visit)
     retry_delay = backoff.with_jitter(retries.delay(), Random.below(1_000_000))
     pause = match schedule {
