@@ -21,3 +21,46 @@ test "a wrong address is refused with its real fault" {
     expect refusal_of("ftp://127.0.0.1:8701").contains("isn't http or https")
   })
 }
+
+// Each part of an address has right spellings, and wrong ones that get these words.
+data Part { right: List<Text>, wrong: List<Text>, words: Text }
+
+const parts: List<Part> = [
+  Part {
+    right: ["http://", "https://", "HTTP://"],
+    wrong: ["ftp://", "htp://", "http:", "http:/", "//", ""],
+    words: "isn't http or https",
+  },
+  Part {
+    right: [""],
+    wrong: ["ann@", "@", ":secret@", "ann:secret@", "ann:å secret@", "a:@secret@", "a:secret/#?@"],
+    words: "user name or password",
+  },
+  Part {
+    right: ["127.0.0.1", "[::1]", "machine"],
+    wrong: ["", "999.0.0.1", "127.1", "a..b", "a b", "skördare", "a%41", "[::1", "[zz]"],
+    words: "wrong host",
+  },
+  Part {
+    right: ["", ":1", ":8701", ":65535"],
+    wrong: [":", ":0", ":65536", ":87010", ":008701", ":-1", ":http", ":80:80", ":secret"],
+    words: "wrong port",
+  },
+  Part {
+    right: ["", "/", "/a:b", "/a@b", "?a=b"],
+    wrong: ["/a b", "/å", "/a\\b", "/\n", "#top", "/a#", "?a b", "/../a", "/.", "/%2e%2e"],
+    words: "wrong path",
+  },
+]
+
+test "whichever part of an address is wrong, the message names that part" (picks: [u8; 5]) {
+  with_machines(["north"], () => {
+    for at, part in parts {
+      var pieces = List.filled_by(5, n => parts[n].right[Int(picks[n]) % parts[n].right.size])
+      pieces[at] = part.wrong[Int(picks[at]) % part.wrong.size]
+      message = refusal_of(pieces.join(""))
+      expect message.contains(part.words)
+      expect message.contains("http or https") == (at == 0)
+    }
+  })
+}
