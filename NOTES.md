@@ -51,4 +51,5 @@
   signal's exit code. It has received nothing by then.
 - Every machine may have a connection and a file open at once, whatever `--slots` is. Reaching the
   system's hard limit on open files ends the worker.
-- The machines aren't sent any credentials.
+- The machines aren't sent any credentials, so an address with a user name or password is refused.
+  The message for a wrong address names the machine and the part that's wrong, and never quotes it.

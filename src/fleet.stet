@@ -2,6 +2,7 @@
 import json { Json }
 import settings
 import system { Setting }
+import web
 
 // The name of a machine or of one of its files, which is also its name on the office's disk.
 pub type Name = Text
@@ -27,8 +28,54 @@ Config is Json
 // Has to be called inside `settings.load`.
 pub fn read(file: Path) -> List<Machine> {
   settings.read_json<Config>(file).machines.map(entry => {
-    url = settings.parse_url(entry.url)
-      else fail settings.invalid("--machines", "the url of {entry.name} isn't http or https")
+    url = usable_url(entry.url)
+      else fail settings.invalid("--machines", "the url of {entry.name} {fault_of(entry.url)}")
     Machine { name: entry.name, url }
   })
+}
+
+fn usable_url(address: Setting) -> Url? {
+  url = try settings.parse_url(address)
+  _ = web.site(url) catch _ { return none }
+  url
+}
+
+const authority_ends = ascii_set("/?#")
+
+// Says what's wrong with an address that was refused. It quotes none of it, since any part may turn
+// out to be a password. `Url.raw_parts` won't do, because it can't split most such addresses.
+fn fault_of(address: Str) -> LogLine {
+  (scheme, after_scheme) = address.cut_text("://")
+  rest = after_scheme else return "isn't http or https"
+  if scheme.lower_ascii() is not "http" | "https" { return "isn't http or https" }
+
+  has_user: LogLine = "has a user name or password, which isn't allowed"
+  authority = rest[..(rest.find_in(authority_ends) else rest.size)]
+  if authority.has('@') { return has_user }
+
+  fault: LogLine = if not has_valid_host(authority) {
+    "has a wrong host name or IP address"
+  } else if not has_valid_port(authority) {
+    "has a wrong port (it must be from 1 to 65535)"
+  } else {
+    "has a wrong path or query (look for a space, \\, #, /./, /../ or non-ASCII character)"
+  }
+
+  // A password with a slash in it reads as a port and a path.
+  if rest.has('@') { "{fault}, or else {has_user}" } else { fault }
+}
+
+fn has_valid_host(authority: Str) -> Bool {
+  host = if authority.starts_with("[") {
+    authority[..(authority.find(']') else return false) + 1]
+  } else {
+    authority.cut(':').0
+  }
+
+  host.is_ascii() and Url.host_kind(host) is not none
+}
+
+fn has_valid_port(authority: Str) -> Bool {
+  (_, number) = Url.split_host_port(authority) else return false
+  number != 0 and not authority.ends_with(":")
 }
