@@ -108,6 +108,45 @@ test "a listing is read, and refused if it's malformed" {
   expect list("<html>") is none
 }
 
+fn listing_of(files: [ListedFile]) -> Text {
+  entries = files.map(file => {
+    json.object()
+      .put("name", file.name)
+      .put("version", file.version)
+      .put("size", file.size)
+      .finish()
+  })
+
+  json.object().raw_list("files", entries).finish()
+}
+
+test "a listing's entries come through as they were sent, in whatever pieces" (
+  entries: Map<Text, Size>,
+  piece_size: u8,
+) {
+  files = entries.map((name, size) => {
+    ListedFile { name, version: codec.hex(sha256.sha256("{size}")), size }
+  })
+
+  body = listing_of(files)
+  var steps: List<Step> = [send("HTTP/1.1 200 OK\r\ncontent-length: {body.size}\r\n\r\n")]
+  for piece in body.bytes.chunks(Int(piece_size) + 1) {
+    steps.push(Step { after_ms: 1, action: :send(copy piece) })
+  }
+
+  expect exchange(steps, service => some(service.list_files()) catch _ { none }).0 == files
+}
+
+test "a listing of 16 MiB comes through whole, and a longer one is refused and not cut" {
+  set_time_limit(120s)
+  files = List.filled_by(160_000, number => ListedFile { name: "{number}", version, size: 1 })
+  body = listing_of(files)
+  padded = body + " ".repeat((16 << 20) - body.size)
+  is_whole = list(padded) == files
+  is_refused = list(padded + " ") is none
+  expect is_whole and is_refused
+}
+
 // Follows `start` with `drip` every 25 s, which is never a stall, for longer than `exchange` waits.
 fn trickle(start: Str, drip: Str) -> List<Step> {
   [send(start)] + List.filled(200, send(drip, after_ms: 25_000))

@@ -15,10 +15,10 @@ from machine import Machine
 PROGRAM = os.environ["PROGRAM"]
 
 
-def start_machine(name, files):
+def start_machine(name, files, volume=0.125):
     Path(name).mkdir()
     for file, ids in files.items():
-        rows = "".join(f"{name}-{number},pine,0.125\n" for number in ids)
+        rows = "".join(f"{name}-{number},pine,{volume}\n" for number in ids)
         Path(name, file).write_text("stem,species,volume\n" + rows)
     machine = Machine(name, 0)
     threading.Thread(target=machine.serve_forever, daemon=True).start()
@@ -40,9 +40,9 @@ def run(command, timeout=120):
     return done.stdout
 
 
-def expect_stems(data, count):
+def expect_stems(data, count, volume=0.125):
     last_row = run([PROGRAM, "totals", "--data", data]).splitlines()[-1]
-    assert last_row == f",{count},{count / 8:.3f}", last_row
+    assert last_row == f",{count},{count * volume:.3f}", last_row
 
 
 def wait_until(condition):
@@ -98,6 +98,12 @@ def test_a_million_stems_with_a_kill_midway():
     assert not list(Path("large-data/partial").glob("*/*.part"))
 
 
+def test_a_long_listing():
+    machine = start_machine("many", {f"{number}.csv": [number] for number in range(1500)}, 0.5)
+    run(sync_command("many-data", [machine]) + ["--once"], timeout=300)
+    expect_stems("many-data", 1500, 0.5)
+
+
 def test_the_largest_file():
     machine = start_machine("largest", {})
     lines = ["stem,species,volume,note"] + [f"L{number},pine,0.125," for number in range(2**20 - 1)]
@@ -122,5 +128,6 @@ def test_a_long_header_is_read_only_once():
 test_a_link_that_keeps_breaking()
 test_a_stop_during_a_stall()
 test_a_million_stems_with_a_kill_midway()
+test_a_long_listing()
 test_the_largest_file()
 test_a_long_header_is_read_only_once()
