@@ -99,12 +99,14 @@ The numbers are those of the rules in NOTES.md.
   saved after the copy of the file, and before its stems are counted. It never replaces another.
 - A receipt that's still as it was saved reads back the same. Loading the ledger counts every
   receipt up to the highest number in its folder, and nothing else, or it fails.
+- The files that are read from a listing are exactly the entries in its JSON, with none dropped or
+  altered.
 - A listed file is only passed over if that version of it has a receipt. A machine is only called
   collected once each file that it listed has one, which may say that the file was rejected.
 
-Only tested: reading a listing and a file's rows, where its copy goes, printing the totals, the exit
-code, that a file that keeps changing or failing doesn't hold up the machine's others, and that the
-machines take turns to record their receipts in the one ledger.
+Only tested: joining the pieces of a listing as they arrive, reading a file's rows, where its copy
+goes, printing the totals, that a file that keeps changing or failing doesn't hold up the machine's
+others, and that the machines take turns to record their receipts in the one ledger.
 
 **Only whole files of one version count (3, 4).** The SHA-256 is checked on every download. It's
 proved that the bytes that are counted have the checksum that their receipt names, and that bytes

@@ -61,6 +61,22 @@ pub fn at(url: Url, stall_timeout: Duration) -> Service {
 }
 
 pub fn Service.list_files(self) -> List<ListedFile> fails Problem {
+  // It returns just the entries that the machine's answer has, as they are there.
+  claim if succeeds {
+    last Service.read_listing(_) returned body and any listing: Listing {
+      json.means(json.unmarked(body), listing) and result == listing.files
+    }
+  }
+
+  body = @read_listing()
+  listing = json.decode<Listing>(body) catch e { fail Problem.bad_answer("{e}") }
+  listing.files
+}
+
+fn Service.read_listing(self) -> List<u8> fails Problem {
+  // It reads the answer to its end.
+  claim if succeeds { last web.Call.next returned false }
+
   var body = List<u8>(), chunk = List<u8>()
   {
     var call = @api.open("/files", web.Request {}, time_limit: @listing_time)
@@ -69,8 +85,7 @@ pub fn Service.list_files(self) -> List<ListedFile> fails Problem {
     fail problem_of(result)
   }
 
-  listing = json.decode<Listing>(body) catch e { fail Problem.bad_answer("{e}") }
-  listing.files
+  body
 }
 
 // Fetches the next bytes of this version of the file.
