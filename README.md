@@ -74,14 +74,14 @@ If the ledger has lost a receipt, as when an older backup is restored, both comm
 name the first that's missing. They print no totals and fetch nothing. Putting the receipts back
 mends it.
 
-**To go on without the newest receipts, or all of them,** delete `receipt-count.json`. The totals
-then lack their stems, unless a machine still lists them. New receipts take the lost ones' numbers,
-so don't put those back afterwards.
+**To go on without the newest receipts, or all of them,** delete `receipt-count.json` before the
+next `sync` starts. The totals then lack their stems, unless a machine still lists them. New
+receipts take the lost ones' numbers, so don't put those back afterwards.
 
 A folder with no `receipt-count.json` opens as it is, and is only guarded from its next `sync` on.
-That's one from an older version, or one that holds only a restored `ledger/`. A receipt that's saved
-just before a kill, a power cut or a failed save may wait until then too. Nor is a loss noticed if
-an older count is restored along with the ledger, so restore `ledger/` and leave the count alone.
+That's one from an older version, or one that holds only a restored `ledger/`. A receipt that's
+saved just before a kill, a power cut or a failed save may wait until then too. Nor is a loss
+noticed if an older count is restored with the ledger, so restore `ledger/` and leave the count.
 
 Every counted stem is kept in memory, at 150 to 250 MB for each million. A file of five million stems
 took 4 s and 1.7 GB to collect over loopback. While it's read, a file of very short rows can take
@@ -107,6 +107,18 @@ The numbers are those of the rules in NOTES.md.
 Only tested: joining the pieces of a listing as they arrive, reading a file's rows, where its copy
 goes, printing the totals, that a file that keeps changing or failing doesn't hold up the machine's
 others, and that the machines take turns to record their receipts in the one ledger.
+
+**Low totals never pass for complete ones (8, 9, 10).** Proved:
+- Loading the ledger fails unless it has every receipt up to the saved count. That count reads back
+  the same, and one that can't be read isn't taken for none.
+- Recording a receipt, or opening the ledger for `sync`, only succeeds once the count covers every
+  receipt. The count is only set to the number of a receipt that has been saved, or synced and read.
+- `--once` only exits with 0 if every file in the last listing of each machine that it collects
+  from has a receipt for that version, which isn't for a rejection.
+
+Only tested: that it collects from every machine in the list, the other exit codes, the messages,
+and that a whole ledger never looks damaged. That's tried with a kill, a power cut, a failing disk
+and `totals` at each step of a `sync`.
 
 **Only whole files of one version count (3, 4).** The SHA-256 is checked on every download. It's
 proved that the bytes that are counted have the checksum that their receipt names, and that bytes

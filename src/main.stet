@@ -80,6 +80,9 @@ fn load_machines() -> List<fleet.Machine> {
 }
 
 fn sync(data: Path, options: Sync) -> u8 {
+  // A single run only exits with 0 if the worker says that it has counted every file.
+  claim if succeeds and options.once and result == 0 { worker.run(_, _, _, :once) returned true }
+
   collectors = load_machines().map(machine => {
     machine_service = service.at(machine.url, options.timeout)
     Collector.new(data, machine.name, machine_service, options.max_file_size)
