@@ -8,21 +8,32 @@
 5. A download resumes only from bytes that are confirmed as safely saved.
 6. Stopping the worker loses none of the bytes that it has received.
 7. A machine that's stalled or out of reach doesn't keep the others from being collected.
-8. A ledger that has lost receipts never gives totals, within the limit that README.md gives.
-9. No kill, power cut, failed save or `totals` beside `sync` makes a whole ledger look damaged.
+8. With a ledger that has lost receipts or closed periods, no command prints, fetches or closes
+   anything, within the limit that README.md gives. A closed period's receipts have no such limit.
+9. No kill, power cut, failed save or command run beside another makes a whole ledger look damaged.
 10. `sync --once` exits with 0 only if every file in each machine's last listing has been read and
     counted.
+11. Every counted stem is in exactly one period, under the machine and file from which it was first
+    counted. So both the periods and the machines add up to `totals`.
+12. A closed period's figures and stems never change, whatever is collected or closed later.
+13. A period is wholly closed or not at all, and its figures are only printed once it's safely saved.
+    It has every open stem that was counted before `close` began, and never a part of one version's
+    new stems.
 
 ## Other rules
 - One wrong row rejects a whole file. It isn't fetched again until it changes, and until then
-  `totals` warns that it isn't counted.
+  `close` and every report warn that it isn't counted, whichever period they're about.
 - `--once` doesn't wait or retry for a rejected file. When it's done with a machine, even after a
   stop or giving up, it logs each rejected file in the last listing that it got, with the reason.
-  Without `--once`, a rejection is only logged when it happens. It never makes `totals` fail.
+  Without `--once`, a rejection is only logged when it happens. It never makes `close` or a report
+  fail.
 - Stems stay counted when a later version leaves them out, or the machine deletes the file.
 - The first reading of a stem stands. A later file that disagrees about its species or volume is
   reported in the log.
-- Species are compared as identifiers are, so `Pine` isn't `pine`.
+- Species are compared as identifiers are, so `Pine` isn't `pine`. So are periods' names, so `Open`
+  can be closed.
+- `close` refuses a name that can't be a period's before it looks at the data folder. Otherwise
+  damage comes first: it gives exit 3 even for a period that's unknown or already closed.
 - A partial copy is thrown away when the machine's listing no longer has its version, or when its
   record or its checksum is wrong. That includes a whole one that a kill kept from being counted. A
   file that changes faster than it downloads is only collected once it settles.
@@ -45,8 +56,10 @@
   longer. After that it counts as a broken link.
 - Machines have no share of the office's disk. Only one file's size is limited, so a machine with a
   great many files can fill it.
-- Any failure of the office's disk ends the worker. An unreadable receipt or `receipt-count.json` is
-  damage, as a missing receipt is. The worker only looks for damage when it starts.
+- Any failure of the office's disk ends the worker. An unreadable receipt, period or
+  `receipt-count.json` is damage, as a missing one is. So is a period that doesn't fit with the
+  others, as when two backups are mixed. The worker only looks for damage when it starts, but it
+  ends if it later can't read `receipt-count.json`, since saving over that would forget the periods.
 - A signal that comes while the worker is still opening the ledger ends it at once, with that
   signal's exit code. It has received nothing by then.
 - Every machine may have a connection and a file open at once, whatever `--slots` is. Reaching the
