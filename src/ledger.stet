@@ -27,16 +27,20 @@ Count is Json { is_saved = true }
 // The version of a file that was collected last.
 pub data Collected { version: Text, rejection: Text? }
 
+// Where a receipt's stems came from. The tally keeps stems in the order counted, so they're the
+// ones from the end of the batch before this one, up to the position `end`.
+pub data Batch { machine: Text, file: Text, end: Size }
+
 // What has become of one version of a file.
 pub type Outcome = uncollected | counted | rejected(reason: Text)
 
 pub port type Ledger {
   pub readonly tally: Tally = Tally.new(),
   pub readonly files: Map<(Text, Text), Collected> = Map(),  // by machine and name
+  pub readonly batches: List<Batch> = [],                    // one for each receipt
   receipts: ProofOnly<List<Receipt>> = proof_only([]),       // all that it has counted, in order
-  receipt_count: Int = 0,
 }
-  claim @receipt_count == @receipts.size
+  claim @batches.size == @receipts.size
 
   // The tally has the first reading of every stem on those receipts, and nothing else.
   claim every id: Text {
@@ -106,7 +110,7 @@ internal fn Ledger.news(self, stems: [Stem]) -> News {
 internal fn Ledger.next_number(self) -> Int {
   claim result == @receipts.size + 1
 
-  @receipt_count + 1
+  @batches.size + 1
 }
 
 internal fn Ledger.apply(edit self, receipt: Receipt) {
@@ -119,8 +123,8 @@ internal fn Ledger.apply(edit self, receipt: Receipt) {
     rejection: receipt.rejection,
   }
 
+  @batches.push(Batch { machine: receipt.machine, file: receipt.file, end: @tally.counted.size })
   @receipts = proof_only(@receipts + [receipt])
-  @receipt_count += 1
 }
 
 // Saves the receipt, without the stems that earlier ones have, and then counts it.
@@ -231,7 +235,7 @@ pub fn open(data: Path) -> Ledger {
   io.sync(data)
 
   ledger = load(data)
-  if ledger.receipt_count > saved_count { save_count(data, ledger.receipt_count) }
+  if ledger.batches.size > saved_count { save_count(data, ledger.batches.size) }
   ledger
 }
 

@@ -1,10 +1,11 @@
 // harvest sync --data FOLDER --machines FILE [--once]
-// harvest totals --data FOLDER
+// harvest totals --data FOLDER [--by machine]
 import cli
 import client
 import io
 import settings
 import ./bookmark { Bookmark }
+import ./breakdown
 import ./collector { Collector }
 import ./fleet
 import ./ledger { Books }
@@ -50,8 +51,8 @@ data Options {
 }
 
 type Command =
-  | sync(Sync)  // collect the machines' files
-  | totals      // print the stems and cubic meters of each species, as CSV
+  | sync(Sync)      // collect the machines' files
+  | totals(Totals)  // print the stems and cubic meters of each species, as CSV
 
 data Sync {
   machines: cli.File,  // a JSON file with each machine's name and URL
@@ -62,11 +63,18 @@ data Sync {
   max_file_size: Size = 134_217_728,  // leave a file on its machine if it has more bytes than this
 }
 
+data Totals {
+  grouping: Grouping?,  // give each machine its own rows
+}
+
+type Grouping = | machine
+
 type Slots = Int where 1 <= it <= 65_535  // Each one is a connection.
 type Interval = Duration where it > 0s, "must be more than 0s"
 
 Options is cli.Cli { data as "--data FOLDER", command as "COMMAND" }
 Sync is cli.Cli { machines as "--machines FILE" }
+Totals is cli.Cli { grouping as "--by" }
 
 const not_all_collected: u8 = 1
 const bad_setting: u8 = 2
@@ -98,13 +106,17 @@ fn sync(data: Path, options: Sync) -> u8 {
   }
 }
 
-fn print_totals(data: Path) -> u8 {
+fn print_totals(data: Path, options: Totals) -> u8 {
   books = ledger.load(data)
   for (machine, name), file in books.files {
     if file.rejection is some(reason) { Log.line("{machine}: {name} isn't counted: {reason}") }
   }
 
-  io.write_stdout(report.totals(books.tally))
+  io.write_stdout(match options.grouping {
+    none => report.totals(books.tally)
+    some(:machine) => report.by_machine(breakdown.entries(books))
+  })
+
   0
 }
 
@@ -114,7 +126,7 @@ fn main() -> u8 {
   {
     match options.command {
       :sync(sync_options) => sync(data, sync_options)
-      :totals => print_totals(data)
+      :totals(totals_options) => print_totals(data, totals_options)
     }
   } catch e {
     io.report(storage_failed, "harvest: {e}")

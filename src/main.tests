@@ -96,3 +96,68 @@ test "a damaged ledger stops the worker, which would otherwise count its stems a
 test "a mistyped folder isn't taken for an empty one" {
   with_receipts(() => { expect run_command("totals --data dtaa").exit_code == 3 })
 }
+
+const rejected_wednesday = """
+  \{"machine":"west","file":"wed.csv",
+    "version":"4eeaba1bc0571ccc6f009c8a0ededcb32d12a7ce83d6bcb2fbeba8cf3c386fb8","stems":[],
+    "rejection":"volume: must be from 0 to 10000, with at most 3 decimals, on line 2"\}
+  """
+
+// A folder from before there were periods.
+fn with_three_machines(scene: fn()) {
+  south_monday = """
+    \{"machine":"south","file":"mon.csv",
+      "version":"98515dba0536622964af3aa5f010d858dc1fcfab1dddb0ae6ab36f6ae843deb7",
+      "stems":[\{"id":"S1-2","species":"spruce","volume":0.800\},
+        \{"id":"S1-1","species":"birch","volume":0.250\}]\}
+    """
+  north_monday = """
+    \{"machine":"north","file":"mon.csv",
+      "version":"07fe389abc29ed88fdd93747c1519db3f08d144e725318833c78403fdc30b125",
+      "stems":[\{"id":"H1-1","species":"pine","volume":0.412\},
+        \{"id":"H1-2","species":"spruce","volume":1.100\}]\}
+    """
+  north_tuesday = """
+    \{"machine":"north","file":"tue.csv",
+      "version":"73e6be18f8b85cccc7db55850149c99b6ffbdc724c7a608a5f1d46d74b2fede9",
+      "stems":[\{"id":"H1-3","species":"pine","volume":0.600\}]\}
+    """
+  files: [(Str, [u8])] = [
+    ("data/ledger/00000001.json", south_monday),
+    ("data/ledger/00000002.json", north_monday),
+    ("data/ledger/00000003.json", north_tuesday),
+    ("data/ledger/00000004.json", rejected_wednesday),
+    ("data/receipt-count.json", `{"receipts":4}`),
+  ]
+  scenarios.run(main, autostart: false, files: files, scene)
+}
+
+const three_machines = """
+  machine,species,stems,volume
+  north,pine,2,1.012
+  north,spruce,1,1.100
+  north,,3,2.112
+  south,birch,1,0.250
+  south,spruce,1,0.800
+  south,,2,1.050
+  ,,5,3.162
+  """
+
+// Each command warns of the third machine's file.
+fn expect_sheet(command: Str, rows: Str) {
+  run = run_command("{command} --data data")
+  expect run.exit_code == 0 and run.stdout == "{rows}\n"
+  expect run.stderr.contains("wed.csv isn't counted")
+}
+
+fn expect_refusal(command: Str, reason: Str) {
+  run = run_command("{command} --data data")
+  expect run.exit_code == 2 and run.stdout == "" and run.stderr.contains(reason)
+}
+
+test "totals can be by machine, and by nothing else" {
+  with_three_machines(() => {
+    expect_sheet("totals --by machine", three_machines)
+    expect_refusal("totals --by {each("species", "Machine")}", "--by")
+  })
+}

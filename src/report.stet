@@ -1,16 +1,43 @@
 // The totals as the office reads them.
 import csv
-import ./tally { Tally }
+import ./breakdown { Entry }
+import ./tally { Tally, Total }
+
+fn new_sheet(header: [Text]) -> csv.Writer {
+  var sheet = csv.Writer.for_people(',', line_ending: :lf)
+  sheet.write_row(header)
+  sheet
+}
+
+fn write_total(edit sheet: csv.Writer, labels: [Text], total: Total) {
+  sheet.write_row(labels + ["{total.stems}", "{total.volume}"])
+}
 
 // Returns CSV with a row for each species, and a last one, with no species, for all of them.
 pub fn totals(tally: Tally) -> Text {
-  var sheet = csv.Writer.for_people(',', line_ending: :lf)
-  sheet.write_row(["species", "stems", "volume"])
+  var sheet = new_sheet(["species", "stems", "volume"])
   for species in tally.by_species.keys().sorted() {
-    total = tally.by_species[species]
-    sheet.write_row([species, "{total.stems}", "{total.volume}"])
+    write_total(edit sheet, [species], tally.by_species[species])
   }
 
-  sheet.write_row(["", "{tally.total.stems}", "{tally.total.volume}"])
+  write_total(edit sheet, [""], tally.total)
+  sheet.take_text()
+}
+
+// Returns CSV with those rows for each machine, and a last one for all the machines.
+pub fn by_machine(entries: [Entry]) -> Text {
+  machines = breakdown.totals_by(entries, entry => entry.machine)
+  cells = breakdown.totals_by(entries, entry => (entry.machine, entry.stem.species[..]))
+  var sheet = new_sheet(["machine", "species", "stems", "volume"])
+  for own in cells.keys().sorted().chunks_by(((machine, _)) => machine) {
+    for (machine, species) in own {
+      write_total(edit sheet, [machine, species], cells[(machine, species)])
+    }
+
+    machine = own[0].0
+    write_total(edit sheet, [machine, ""], machines[machine])
+  }
+
+  write_total(edit sheet, ["", ""], breakdown.total(entries))
   sheet.take_text()
 }

@@ -4,7 +4,7 @@ import ./production { CubicMeters, Stem }
 pub data Total { stems: Int = 0, volume: CubicMeters = 0 }
 
 pub type Tally {
-  pub readonly counted: Map<Text, Stem> = Map(),  // by identifier
+  pub readonly counted: Map<Text, Stem> = Map(),  // by identifier, in the order counted
   pub readonly total: Total = Total {},
   pub readonly by_species: Map<Text, Total> = Map(),
 }
@@ -30,7 +30,7 @@ pub type Tally {
 
 pub fn Tally.new() -> Tally { Tally {} }
 
-fn Total.plus(self, stem: Stem) -> Total {
+pub fn Total.plus(self, stem: Stem) -> Total {
   Total { stems: @stems + 1, volume: @volume + stem.volume }
 }
 

@@ -1,0 +1,36 @@
+// The counted stems, each with where it came from, and what they add up to.
+import ./ledger { Ledger }
+import ./production { Stem }
+import ./tally { Total }
+
+pub data Entry { stem: read Stem, machine: Str, file: Str }
+
+// Returns an entry for each counted stem, in the order counted.
+pub fn entries(books: Ledger) -> List<Entry> {
+  var found = List<Entry>()
+  for batch in books.batches {
+    for position in found.size..batch.end {
+      stem = books.tally.counted.value_at(position)
+      found.push(Entry { stem, machine: batch.machine, file: batch.file })
+    }
+  }
+
+  found
+}
+
+pub fn total(entries: [Entry]) -> Total {
+  var sum = Total {}
+  for entry in entries { sum = sum.plus(entry.stem) }
+  sum
+}
+
+// Returns a total for each key that any of the entries has.
+pub fn totals_by<K: Key + Copy>(entries: [Entry], key: fn(Entry) -> K) -> Map<K, Total> {
+  var totals = Map<K, Total>()
+  for entry in entries {
+    edit sum = totals.get_or_insert(key(entry), Total {})
+    sum = sum.plus(entry.stem)
+  }
+
+  totals
+}
