@@ -1,21 +1,29 @@
-// The counted stems, each with where it came from, and what they add up to.
+// The counted stems, each with its origin and its period, and what they add up to.
 import ./ledger { Ledger }
+import ./periods
 import ./production { Stem }
 import ./tally { Total }
 
-pub data Entry { stem: read Stem, machine: Str, file: Str }
+pub data Entry { stem: read Stem, machine: Str, file: Str, period: Str }
 
 // Returns an entry for each counted stem, in the order counted.
 pub fn entries(books: Ledger) -> List<Entry> {
   var found = List<Entry>()
-  for batch in books.batches {
+  for at, batch in books.batches {
+    period = periods.name_for(books.closed, at + 1)
     for position in found.size..batch.end {
       stem = books.tally.counted.value_at(position)
-      found.push(Entry { stem, machine: batch.machine, file: batch.file })
+      found.push(Entry { stem, machine: batch.machine, file: batch.file, period })
     }
   }
 
   found
+}
+
+pub fn entries_in(books: Ledger, period: Str) -> List<Entry> {
+  from books
+
+  entries(books).filter(entry => entry.period == period)
 }
 
 pub fn total(entries: [Entry]) -> Total {

@@ -7,6 +7,7 @@
 import io
 import json { Json }
 import semaphore
+import ./periods { Period }
 import ./production { Stem }
 import ./tally { News, Tally, Total, first_reading }
 
@@ -38,6 +39,7 @@ pub port type Ledger {
   pub readonly tally: Tally = Tally.new(),
   pub readonly files: Map<(Text, Text), Collected> = Map(),  // by machine and name
   pub readonly batches: List<Batch> = [],                    // one for each receipt
+  pub readonly closed: List<Period> = [],                    // in the order of closing
   receipts: ProofOnly<List<Receipt>> = proof_only([]),       // all that it has counted, in order
 }
   claim @batches.size == @receipts.size
@@ -125,6 +127,27 @@ internal fn Ledger.apply(edit self, receipt: Receipt) {
 
   @batches.push(Batch { machine: receipt.machine, file: receipt.file, end: @tally.counted.size })
   @receipts = proof_only(@receipts + [receipt])
+}
+
+internal fn Ledger.add_period(edit self, period: Period) {
+  require period.receipts <= @batches.size and periods.can_follow(@closed, period)
+
+  @closed.push(period)
+}
+
+// Closes a period with all of the open stems, and returns the ledger as it then is. Receipts that
+// the worker saves meanwhile stay open.
+pub fn close(data: Path, name: periods.Name) -> Ledger {
+  var ledger = load(data)
+
+  // A power cut mustn't keep the period and lose a file that another run had yet to sync.
+  io.sync(ledger_folder(data))
+
+  period = Period { name, receipts: ledger.batches.size }
+  if not periods.can_follow(ledger.closed, period) { fail periods.Refusal.already_closed(name) }
+  periods.save(ledger_folder(data), ledger.closed.size + 1, period)
+  ledger.add_period(period)
+  ledger
 }
 
 // Saves the receipt, without the stems that earlier ones have, and then counts it.
@@ -239,8 +262,8 @@ pub fn open(data: Path) -> Ledger {
   ledger
 }
 
-// Needs no lock, since receipts are saved in order and never change. It fails at one that's
-// missing or unreadable, because the totals would be too low without it.
+// Needs no lock, since receipts and periods are saved in order and never change. It fails at one
+// that's missing or unreadable, because the totals would be too low, or stems paid for twice.
 pub fn load(data: Path) -> Ledger {
   // It goes as far as the saved count, and as the highest number in the folder.
   claim before read_count(folder) { folder.bytes == data.bytes }
@@ -273,13 +296,26 @@ pub fn load(data: Path) -> Ledger {
 
   highest = names.filter_map(name => receipt_number(name)).max() else 0
   var ledger = Ledger {}
-  for number in 1..=max(highest, saved_count) {
-    invariant ledger.receipts.size == number - 1
+  read_receipts(data, edit ledger, max(highest, saved_count))
 
-    ledger.apply(read_receipt(data, number))
+  highest_period = names.filter_map(name => periods.file_number(name)).max() else 0
+  for number in 1..=highest_period {
+    period = periods.load(ledger_folder(data), number)
+    if not periods.can_follow(ledger.closed, period) {
+      fail Damaged { file: periods.file_name(number), reason: "it overlaps an earlier period" }
+    }
+
+    // Its receipts have to be there, whatever the count and the listing said.
+    read_receipts(data, edit ledger, period.receipts)
+    ledger.add_period(period)
   }
 
   ledger
+}
+
+// Counts the receipts that the ledger doesn't have yet, up to this number.
+fn read_receipts(data: Path, edit ledger: Ledger, last_number: Int) {
+  while ledger.batches.size < last_number { ledger.apply(read_receipt(data, ledger.next_number())) }
 }
 
 // A folder that has no count, such as one with only a restored ledger, is taken as it is.

@@ -1,5 +1,7 @@
 // harvest sync --data FOLDER --machines FILE [--once]
+// harvest close --data FOLDER --period NAME
 // harvest totals --data FOLDER [--by machine]
+// harvest periods --data FOLDER
 import cli
 import client
 import io
@@ -8,8 +10,9 @@ import ./bookmark { Bookmark }
 import ./breakdown
 import ./collector { Collector }
 import ./fleet
-import ./ledger { Books }
+import ./ledger { Books, Ledger }
 import ./partial
+import ./periods
 import ./report
 import ./service
 import ./worker
@@ -20,6 +23,7 @@ claim never uses ledger.record except [Collector.count]
 claim never uses ledger.save_receipt except [ledger.record]
 claim never uses Books.apply except [ledger.record, ledger.load]
 claim never uses ledger.save_count except [ledger.record, ledger.open]
+claim never uses periods.save except [ledger.close]
 
 // Bytes are only fetched and confirmed a piece at a time, and nothing else writes or removes a
 // file.
@@ -37,6 +41,7 @@ claim never uses files except [
   io.sync,
   ledger.save_receipt,
   ledger.save_count,
+  periods.save,
   partial.open,
   partial.Partial.append,
   partial.discard,
@@ -52,7 +57,9 @@ data Options {
 
 type Command =
   | sync(Sync)      // collect the machines' files
+  | close(Close)    // move the open stems into a closed period, and print its totals by machine
   | totals(Totals)  // print the stems and cubic meters of each species, as CSV
+  | periods         // print those of each period
 
 data Sync {
   machines: cli.File,  // a JSON file with each machine's name and URL
@@ -61,6 +68,10 @@ data Sync {
   slots: Slots = 4,  // download from this many machines at once
   timeout: Interval = 30s,  // give up on a link that's silent for this long
   max_file_size: Size = 134_217_728,  // leave a file on its machine if it has more bytes than this
+}
+
+data Close {
+  period: cli.AnyText,  // a new name, of up to 40 letters, digits or hyphens
 }
 
 data Totals {
@@ -74,6 +85,7 @@ type Interval = Duration where it > 0s, "must be more than 0s"
 
 Options is cli.Cli { data as "--data FOLDER", command as "COMMAND" }
 Sync is cli.Cli { machines as "--machines FILE" }
+Close is cli.Cli { period as "--period NAME" }
 Totals is cli.Cli { grouping as "--by" }
 
 const not_all_collected: u8 = 1
@@ -106,18 +118,35 @@ fn sync(data: Path, options: Sync) -> u8 {
   }
 }
 
-fn print_totals(data: Path, options: Totals) -> u8 {
-  books = ledger.load(data)
+fn print_sheet(books: Ledger, sheet: Str) -> u8 {
   for (machine, name), file in books.files {
     if file.rejection is some(reason) { Log.line("{machine}: {name} isn't counted: {reason}") }
   }
 
-  io.write_stdout(match options.grouping {
+  io.write_stdout(sheet)
+  0
+}
+
+fn close(data: Path, options: Close) -> u8 {
+  name =
+    periods.Name.of(options.period.text()) else fail periods.Refusal.bad_name(options.period.text())
+  books = ledger.close(data, name)
+  print_sheet(books, report.by_machine(breakdown.entries_in(books, name)))
+}
+
+fn print_totals(data: Path, options: Totals) -> u8 {
+  books = ledger.load(data)
+  sheet = match options.grouping {
     none => report.totals(books.tally)
     some(:machine) => report.by_machine(breakdown.entries(books))
-  })
+  }
 
-  0
+  print_sheet(books, sheet)
+}
+
+fn print_periods(data: Path) -> u8 {
+  books = ledger.load(data)
+  print_sheet(books, report.by_period(books.closed, breakdown.entries(books)))
 }
 
 fn main() -> u8 {
@@ -126,9 +155,11 @@ fn main() -> u8 {
   {
     match options.command {
       :sync(sync_options) => sync(data, sync_options)
+      :close(close_options) => close(data, close_options)
       :totals(totals_options) => print_totals(data, totals_options)
+      :periods => print_periods(data)
     }
   } catch e {
-    io.report(storage_failed, "harvest: {e}")
+    io.report(if e is periods.Refusal(_) { bad_setting } else { storage_failed }, "harvest: {e}")
   }
 }

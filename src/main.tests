@@ -1,5 +1,5 @@
 // These tests run the real main on a simulated machine.
-import server/scenarios { CommandResult, remove_file, run_command, write_file }
+import server/scenarios { CommandResult, main_host, remove_file, run_command, write_file }
 
 with scenarios
 
@@ -94,7 +94,10 @@ test "a damaged ledger stops the worker, which would otherwise count its stems a
 }
 
 test "a mistyped folder isn't taken for an empty one" {
-  with_receipts(() => { expect run_command("totals --data dtaa").exit_code == 3 })
+  with_receipts(() => {
+    expect run_command("{each("totals", "periods", "close --period jan")} --data dtaa").exit_code
+      == 3
+  })
 }
 
 const rejected_wednesday = """
@@ -159,5 +162,48 @@ test "totals can be by machine, and by nothing else" {
   with_three_machines(() => {
     expect_sheet("totals --by machine", three_machines)
     expect_refusal("totals --by {each("species", "Machine")}", "--by")
+  })
+}
+
+test "close takes all of the open stems, even if there are none, and only once for each name" {
+  with_three_machines(() => {
+    expect_sheet("periods", "period,stems,volume\nopen,5,3.162\n,5,3.162")
+    expect_sheet("close --period 2027-01", three_machines)
+    expect_refusal("close --period 2027-01", "closed")
+    expect_sheet("close --period 2026-late", "machine,species,stems,volume\n,,0,0.000")
+    expect_sheet(
+      "periods",
+      "period,stems,volume\n2027-01,5,3.162\n2026-late,0,0.000\nopen,0,0.000\n,5,3.162",
+    )
+  })
+}
+
+fn saved_files() -> Map<Text, List<u8>> { main_host().edit_disk(disk => copy disk.files) }
+
+test "a name that's refused changes nothing" {
+  with_three_machines(() => {
+    expect_sheet("close --period jan", three_machines)
+    remove_file("data/receipt-count.json")
+    files = saved_files()
+    for name in [" a/b", " {"a".repeat(41)}", " -a", "=-a", "=", " a_b", " a.b", " mär"] {
+      expect_refusal("close --period{name}", "1 to 40 ASCII letters")
+    }
+
+    expect_refusal("close --period open", "isn't closed")
+    expect_refusal("close --period jan", "already closed")
+    expect_refusal("close", "--period")
+    expect saved_files() == files
+  })
+}
+
+test "names are compared exactly" {
+  with_three_machines(() => {
+    names: List<Text> = ["jan", "Jan", "Open", "0", "00", "a-", "z".repeat(40)]
+    for name in names {
+      expect run_command("close --data data --period {name}").exit_code == 0
+    }
+
+    rows = run_command("periods --data data").stdout.lines().map(row => copy row.cut(',').0)
+    expect rows == ["period"] + names + ["open", ""]
   })
 }

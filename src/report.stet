@@ -1,6 +1,7 @@
 // The totals as the office reads them.
 import csv
 import ./breakdown { Entry }
+import ./periods { Period }
 import ./tally { Tally, Total }
 
 fn new_sheet(header: [Text]) -> csv.Writer {
@@ -39,5 +40,17 @@ pub fn by_machine(entries: [Entry]) -> Text {
   }
 
   write_total(edit sheet, ["", ""], breakdown.total(entries))
+  sheet.take_text()
+}
+
+// Returns CSV with a row for each closed period, one for the open one, and one for all of them.
+pub fn by_period(closed: [Period], entries: [Entry]) -> Text {
+  sums = breakdown.totals_by(entries, entry => entry.period)
+  var sheet = new_sheet(["period", "stems", "volume"])
+  for name in closed.map(period => period.name[..]) + [periods.open_name] {
+    write_total(edit sheet, [name], sums.get(name) else Total {})
+  }
+
+  write_total(edit sheet, [""], breakdown.total(entries))
   sheet.take_text()
 }

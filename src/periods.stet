@@ -1,0 +1,77 @@
+// A closed period is a numbered file beside the receipts, which says how many of them there were.
+// It has the stems of those that no earlier period has. Receipts never change, and new ones get
+// higher numbers, so one atomic save fixes its stems for good, without the worker's help.
+import io
+import json { Json }
+import ./ledger { Damaged }
+
+// The period of the stems that no closed one has.
+pub const open_name = "open"
+
+pub type Name = Text where is_name(it)
+
+pub data Period { name: Name, receipts: Size }
+
+pub Period is Json { is_saved = true }
+
+fn is_name(text: Str) -> Bool {
+  1 <= text.size <= 40
+    and text.bytes.all(byte => byte.is_letter() or byte.is_digit() or byte == '-')
+    and not text.starts_with("-")
+    and text != open_name
+}
+
+// Why the office can't have the period that it asked for.
+pub type Refusal = bad_name(Text) | already_closed(Text)
+
+pub Refusal is Shown {
+  fn text(self) -> LogLine {
+    match self {
+      :bad_name(name) if name == open_name => "open is the name of the period that isn't closed"
+      :bad_name(name) => "can't close {name}: a name has 1 to 40 ASCII letters, digits or hyphens, and no hyphen first"
+      :already_closed(name) => "the period {name} is already closed"
+    }
+  }
+}
+
+pub data Overtaken {}
+
+pub Overtaken is Shown {
+  fn text(self) -> LogLine {
+    "another run has just closed a period, so this one closed nothing"
+  }
+}
+
+// The name of the period that has this receipt's stems.
+pub fn name_for(closed: [Period], receipt_number: Int) -> Str {
+  closed.first_where(period => receipt_number <= period.receipts)?.name else open_name
+}
+
+// Whether this period can be the next one to be closed.
+pub fn can_follow(closed: [Period], next: Period) -> Bool {
+  closed.all(period => period.name != next.name and period.receipts <= next.receipts)
+}
+
+pub fn file_name(number: Int) -> Text { "period-{number.zero_pad(8)}.json" }
+
+pub fn file_number(name: Str) -> Int? {
+  (try (try name.strip_prefix("period-")).strip_suffix(".json")).to_int()
+}
+
+fn path_in(folder: Path, number: Int) -> Path { "{folder}/{file_name(number)}" }
+
+// Of two runs that meet, only one can have the number.
+pub fn save(folder: Path, number: Int, period: Period) {
+  io.save_new(path_in(folder, number), json.encode(period)) catch io.Error { reason: :exists, .. } {
+    fail Overtaken {}
+  }
+}
+
+pub fn load(folder: Path, number: Int) -> Period {
+  name = file_name(number)
+  contents = io.read(path_in(folder, number)) catch io.Error { reason: :missing, .. } {
+    fail Damaged { file: name, reason: "it's missing" }
+  }
+
+  json.decode_saved<Period>(contents) catch e { fail Damaged { file: name, reason: "{e}" } }
+}
