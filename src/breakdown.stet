@@ -20,10 +20,13 @@ pub fn entries(books: Ledger) -> List<Entry> {
   found
 }
 
-pub fn entries_in(books: Ledger, period: Str) -> List<Entry> {
+// Returns those of one period, or all of them if none is named.
+pub fn entries_in(books: Ledger, period: Str?) -> List<Entry> {
   from books
 
-  entries(books).filter(entry => entry.period == period)
+  name = period else return entries(books)
+  if not periods.is_known(books.closed, name) { fail periods.Refusal.unknown(name) }
+  entries(books).filter(entry => entry.period == name)
 }
 
 pub fn total(entries: [Entry]) -> Total {

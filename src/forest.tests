@@ -5,6 +5,8 @@ import sha256
 import server/scenarios { FakeResponse, PeerRequest, Peers, peer_address, run_command }
 import ./main
 
+with Peers = Forest {}
+
 pub data Fetch { machine: Text, file: Text, version: Text, offset: Int, at: Moment }
 
 // What a machine that's at work does to a file before each listing. Each adds a stem.
@@ -116,4 +118,28 @@ pub fn grand_total() -> Text {
   run = run_command("totals --data data")
   expect run.exit_code == 0
   copy (run.stdout.lines().last() else panic("there's a total")).trim_prefix(",")
+}
+
+// What a report or a closing prints, without its header.
+pub fn sheet_rows(command: Str) -> List<Text> {
+  run = run_command("{command} --data data")
+  expect run.exit_code == 0
+  run.stdout.lines()[1..].map(row => copy row)
+}
+
+// Has a machine list a file of these rows, which have spaces between them.
+pub fn list_rows(machine: Str, file: Str, rows: Str) {
+  Peers.files[(machine, file)] =
+    "stem,species,volume\n" + rows.words().map(row => "{row}\n").join("")
+}
+
+// Leaves one stem in the period jan, and two open ones from files that repeat it.
+pub fn collect_late_files() {
+  list_rows("north", "mon.csv", "H1-1,pine,0.412")
+  expect run_command(sync_once).exit_code == 0
+  _ = sheet_rows("close --period jan")
+
+  list_rows("north", "mon.csv", "H1-1,pine,0.9 H1-2,spruce,0.8")
+  list_rows("south", "mon.csv", "H1-1,pine,0.412 S1-1,birch,0.25")
+  expect run_command(sync_once).exit_code == 0
 }

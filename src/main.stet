@@ -1,7 +1,8 @@
 // harvest sync --data FOLDER --machines FILE [--once]
 // harvest close --data FOLDER --period NAME
-// harvest totals --data FOLDER [--by machine]
+// harvest totals --data FOLDER [--period NAME] [--by machine]
 // harvest periods --data FOLDER
+// harvest stems --data FOLDER [--period NAME]
 import cli
 import client
 import io
@@ -60,6 +61,7 @@ type Command =
   | close(Close)    // move the open stems into a closed period, and print its totals by machine
   | totals(Totals)  // print the stems and cubic meters of each species, as CSV
   | periods         // print those of each period
+  | stems(Stems)    // print each stem, with its machine, file and period
 
 data Sync {
   machines: cli.File,  // a JSON file with each machine's name and URL
@@ -75,7 +77,12 @@ data Close {
 }
 
 data Totals {
-  grouping: Grouping?,  // give each machine its own rows
+  period: cli.AnyText?,  // cover only this period, which may be open
+  grouping: Grouping?,   // give each machine its own rows
+}
+
+data Stems {
+  period: cli.AnyText?,  // cover only this period, which may be open
 }
 
 type Grouping = | machine
@@ -86,7 +93,8 @@ type Interval = Duration where it > 0s, "must be more than 0s"
 Options is cli.Cli { data as "--data FOLDER", command as "COMMAND" }
 Sync is cli.Cli { machines as "--machines FILE" }
 Close is cli.Cli { period as "--period NAME" }
-Totals is cli.Cli { grouping as "--by" }
+Totals is cli.Cli { period as "--period NAME", grouping as "--by" }
+Stems is cli.Cli { period as "--period NAME" }
 
 const not_all_collected: u8 = 1
 const bad_setting: u8 = 2
@@ -136,9 +144,11 @@ fn close(data: Path, options: Close) -> u8 {
 
 fn print_totals(data: Path, options: Totals) -> u8 {
   books = ledger.load(data)
+  period = options.period?.text()
   sheet = match options.grouping {
-    none => report.totals(books.tally)
-    some(:machine) => report.by_machine(breakdown.entries(books))
+    none if period is none => report.totals(books.tally)
+    none => report.by_species(breakdown.entries_in(books, period))
+    some(:machine) => report.by_machine(breakdown.entries_in(books, period))
   }
 
   print_sheet(books, sheet)
@@ -147,6 +157,11 @@ fn print_totals(data: Path, options: Totals) -> u8 {
 fn print_periods(data: Path) -> u8 {
   books = ledger.load(data)
   print_sheet(books, report.by_period(books.closed, breakdown.entries(books)))
+}
+
+fn print_stems(data: Path, options: Stems) -> u8 {
+  books = ledger.load(data)
+  print_sheet(books, report.stems(breakdown.entries_in(books, options.period?.text())))
 }
 
 fn main() -> u8 {
@@ -158,6 +173,7 @@ fn main() -> u8 {
       :close(close_options) => close(data, close_options)
       :totals(totals_options) => print_totals(data, totals_options)
       :periods => print_periods(data)
+      :stems(stems_options) => print_stems(data, stems_options)
     }
   } catch e {
     io.report(if e is periods.Refusal(_) { bad_setting } else { storage_failed }, "harvest: {e}")

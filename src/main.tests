@@ -95,8 +95,9 @@ test "a damaged ledger stops the worker, which would otherwise count its stems a
 
 test "a mistyped folder isn't taken for an empty one" {
   with_receipts(() => {
-    expect run_command("{each("totals", "periods", "close --period jan")} --data dtaa").exit_code
-      == 3
+    expect run_command(
+      "{each("totals", "periods", "stems", "close --period jan")} --data dtaa"
+    ).exit_code == 3
   })
 }
 
@@ -175,6 +176,37 @@ test "close takes all of the open stems, even if there are none, and only once f
       "periods",
       "period,stems,volume\n2027-01,5,3.162\n2026-late,0,0.000\nopen,0,0.000\n,5,3.162",
     )
+  })
+}
+
+test "a report can cover one period, which has to be known" {
+  with_three_machines(() => {
+    expect_sheet("totals --period open --by machine", three_machines)
+    expect_sheet("close --period 2027-01", three_machines)
+    files = saved_files()
+
+    stems = """
+      stem,species,volume,machine,file,period
+      S1-2,spruce,0.800,south,mon.csv,2027-01
+      S1-1,birch,0.250,south,mon.csv,2027-01
+      H1-1,pine,0.412,north,mon.csv,2027-01
+      H1-2,spruce,1.100,north,mon.csv,2027-01
+      H1-3,pine,0.600,north,tue.csv,2027-01
+      """
+    expect_sheet("stems --period 2027-01", stems)
+    expect_sheet("stems --period open", "stem,species,volume,machine,file,period")
+    expect_sheet(
+      "totals --period 2027-01",
+      "species,stems,volume\nbirch,1,0.250\npine,2,1.012\nspruce,2,1.900\n,5,3.162",
+    )
+
+    for command in ["totals", "totals --by machine", "stems"] {
+      for name in ["2027-02", "Open", "a/b", "-a", ""] {
+        expect_refusal("{command} --period={name}", "no period named {name}")
+      }
+    }
+
+    expect saved_files() == files
   })
 }
 

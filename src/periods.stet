@@ -22,7 +22,7 @@ fn is_name(text: Str) -> Bool {
 }
 
 // Why the office can't have the period that it asked for.
-pub type Refusal = bad_name(Text) | already_closed(Text)
+pub type Refusal = bad_name(Text) | already_closed(Text) | unknown(Text)
 
 pub Refusal is Shown {
   fn text(self) -> LogLine {
@@ -30,6 +30,7 @@ pub Refusal is Shown {
       :bad_name(name) if name == open_name => "open is the name of the period that isn't closed"
       :bad_name(name) => "can't close {name}: a name has 1 to 40 ASCII letters, digits or hyphens, and no hyphen first"
       :already_closed(name) => "the period {name} is already closed"
+      :unknown(name) => "there's no period named {name}"
     }
   }
 }
@@ -45,6 +46,10 @@ pub Overtaken is Shown {
 // The name of the period that has this receipt's stems.
 pub fn name_for(closed: [Period], receipt_number: Int) -> Str {
   closed.first_where(period => receipt_number <= period.receipts)?.name else open_name
+}
+
+pub fn is_known(closed: [Period], name: Str) -> Bool {
+  name == open_name or closed.any(period => period.name == name)
 }
 
 // Whether this period can be the next one to be closed.

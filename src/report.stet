@@ -15,13 +15,20 @@ fn write_total(edit sheet: csv.Writer, labels: [Text], total: Total) {
 }
 
 // Returns CSV with a row for each species, and a last one, with no species, for all of them.
-pub fn totals(tally: Tally) -> Text {
-  var sheet = new_sheet(["species", "stems", "volume"])
-  for species in tally.by_species.keys().sorted() {
-    write_total(edit sheet, [species], tally.by_species[species])
-  }
+pub fn totals(tally: Tally) -> Text { species_sheet(tally.by_species, tally.total) }
 
-  write_total(edit sheet, [""], tally.total)
+// Returns the same for just these stems.
+pub fn by_species(entries: [Entry]) -> Text {
+  species_sheet(
+    breakdown.totals_by(entries, entry => copy entry.stem.species[..]),
+    breakdown.total(entries),
+  )
+}
+
+fn species_sheet(sums: Map<Text, Total>, total: Total) -> Text {
+  var sheet = new_sheet(["species", "stems", "volume"])
+  for species in sums.keys().sorted() { write_total(edit sheet, [species], sums[species]) }
+  write_total(edit sheet, [""], total)
   sheet.take_text()
 }
 
@@ -52,5 +59,15 @@ pub fn by_period(closed: [Period], entries: [Entry]) -> Text {
   }
 
   write_total(edit sheet, [""], breakdown.total(entries))
+  sheet.take_text()
+}
+
+// Returns CSV with a row for each stem.
+pub fn stems(entries: [Entry]) -> Text {
+  var sheet = new_sheet(["stem", "species", "volume", "machine", "file", "period"])
+  for Entry { stem, machine, file, period } in entries {
+    sheet.write_row([stem.id, stem.species, "{stem.volume}", machine, file, period])
+  }
+
   sheet.take_text()
 }
