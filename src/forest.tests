@@ -2,7 +2,7 @@
 import codec
 import json
 import sha256
-import server/scenarios { FakeResponse, PeerRequest, Peers, peer_address, run_command }
+import server/scenarios { FakeResponse, PeerRequest, Peers, main_host, peer_address, run_command }
 import ./main
 
 with Peers = Forest {}
@@ -142,4 +142,11 @@ pub fn collect_late_files() {
   list_rows("north", "mon.csv", "H1-1,pine,0.9 H1-2,spruce,0.8")
   list_rows("south", "mon.csv", "H1-1,pine,0.412 S1-1,birch,0.25")
   expect run_command(sync_once).exit_code == 0
+}
+
+pub fn remove_folder(folder: Str) {
+  main_host().edit_disk(disk => {
+    disk.files.retain((path, _) => not "{path}/".starts_with("{folder}/"))
+    disk.folders.retain((path, _) => not "{path}/".starts_with("{folder}/"))
+  })
 }

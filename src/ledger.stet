@@ -2,8 +2,8 @@
 // each file. One atomic save both marks a file as done and counts its stems, so no crash can leave
 // one without the other. The totals aren't saved, but added up from the receipts at each start.
 //
-// A ledger that has lost its newest receipts looks whole, so their count is saved outside it, in
-// DATA/receipt-count.json. The count may lag behind the receipts, but is never ahead of them.
+// A ledger that has lost its newest receipts or periods looks whole, so their count is saved
+// outside it, in DATA/receipt-count.json. The count may lag behind them, but is never ahead.
 import io
 import json { Json }
 import semaphore
@@ -21,9 +21,20 @@ pub data Receipt {
 
 pub Receipt is Json { is_saved = true }
 
-data Count { receipts: Size }
+// It names the periods, so that the office can be told which it has lost.
+data Count { receipts: Size, periods: List<periods.Name> = [] }
 
 Count is Json { is_saved = true }
+
+fn Count.is_empty(self) -> Bool { @receipts == 0 and @periods.is_empty() }
+
+fn Count.covers(self, other: Count) -> Bool {
+  @receipts >= other.receipts and @periods.size >= other.periods.size
+}
+
+fn count_of(ledger: Ledger) -> Count {
+  Count { receipts: ledger.batches.size, periods: ledger.closed.map(period => period.name) }
+}
 
 // The version of a file that was collected last.
 pub data Collected { version: Text, rejection: Text? }
@@ -64,10 +75,14 @@ spec fn stems_of(receipts: [Receipt]) -> [Stem] { receipts.flat_map(receipt => r
 pub shared port Books = Ledger
 pub shared port RecordingTurn = semaphore.Semaphore
 
-pub data Damaged { file: Text, reason: Text }
+pub data Damaged { file: Text, reason: Text, lost_periods: List<periods.Name> = [] }
 
 pub Damaged is Shown {
-  fn text(self) -> LogLine { "the ledger is damaged at {@file}: {@reason}" }
+  fn text(self) -> LogLine {
+    problem: LogLine = "the ledger is damaged at {@file}: {@reason}"
+    if @lost_periods.is_empty() { return problem }
+    "{problem}. The closed periods that it has lost are: {@lost_periods.join(", ")}"
+  }
 }
 
 pub fn Ledger.has(self, machine: Text, file: Text, version: Str) -> Bool {
@@ -138,15 +153,12 @@ internal fn Ledger.add_period(edit self, period: Period) {
 // Closes a period with all of the open stems, and returns the ledger as it then is. Receipts that
 // the worker saves meanwhile stay open.
 pub fn close(data: Path, name: periods.Name) -> Ledger {
-  var ledger = load(data)
-
-  // A power cut mustn't keep the period and lose a file that another run had yet to sync.
-  io.sync(ledger_folder(data))
-
+  var ledger = load_synced(data)
   period = Period { name, receipts: ledger.batches.size }
   if not periods.can_follow(ledger.closed, period) { fail periods.Refusal.already_closed(name) }
   periods.save(ledger_folder(data), ledger.closed.size + 1, period)
   ledger.add_period(period)
+  raise_count(data, count_of(ledger))
   ledger
 }
 
@@ -172,9 +184,12 @@ pub fn record(data: Path, receipt: Receipt) -> News {
   claim save_receipt.calls.size <= 1 and Books.apply.calls.size <= 1
 
   // The saved count is raised to this receipt's number, but only once that's safely saved.
-  claim if succeeds { save_count returned _ }
-  claim before save_count(folder, count) {
-    folder.bytes == data.bytes and last save_receipt(_, number, _) returned _ and count == number
+  claim if succeeds { raise_count returned _ }
+  claim before raise_count(folder, count) {
+    folder.bytes == data.bytes
+      and last save_receipt(_, number, _) returned _
+      and count.receipts == number
+      and count.periods.is_empty()
   }
 
   semaphore.with_permit(RecordingTurn, () => {
@@ -183,7 +198,7 @@ pub fn record(data: Path, receipt: Receipt) -> News {
     number = Books.next_number()
     save_receipt(data, number, trimmed)
     Books.apply(trimmed)
-    save_count(data, number)
+    raise_count(data, Count { receipts: number })
     news
   })
 }
@@ -200,15 +215,27 @@ fn save_receipt(data: Path, number: Int, receipt: Receipt) {
   io.save_new(receipt_path(data, number), json.encode(receipt))
 }
 
-fn save_count(data: Path, receipts: Size) {
+// The worker and `close` both raise the count, and neither may undo what the other has added.
+fn raise_count(data: Path, least: Count) {
+  _lock = io.lock("{ledger_folder(data)}/")
+  saved = read_count(data)
+  raised = Count {
+    receipts: max(saved.receipts, least.receipts),
+    periods: if least.periods.size > saved.periods.size { least.periods } else { saved.periods },
+  }
+
+  save_count(data, raised)
+}
+
+fn save_count(data: Path, count: Count) {
   claim before io.save(path, saved, durable) {
-    path.bytes == count_path(data).bytes and json.spells(saved, Count { receipts }) and durable
+    path.bytes == count_path(data).bytes and json.spells(saved, count) and durable
   }
 
   claim if succeeds { io.save returned _ }
   claim never uses files except [io.save]
 
-  io.save(count_path(data), json.encode(Count { receipts }))
+  io.save(count_path(data), json.encode(count))
 }
 
 const count_name = "receipt-count.json"
@@ -232,33 +259,39 @@ pub proof fn names_read_back(number: Int) {
 
 // Opens the ledger for the worker, which has to hold the folder's lock.
 pub fn open(data: Path) -> Ledger {
-  claim before load(folder) {
-    folder.bytes == data.bytes
-      and any io.sync(synced) returned _ { synced.bytes == ledger_folder(data).bytes }
+  claim before load_synced(folder) { folder.bytes == data.bytes }
+  claim if succeeds {
+    last load_synced returned loaded and identical(result, loaded)
   }
 
-  claim if succeeds { last load returned loaded and identical(result, loaded) }
-
-  // The saved count catches up with the receipts, and isn't touched if they can't be loaded.
+  // The saved count catches up with the ledger, and isn't touched if that can't be loaded.
   claim before read_count(folder) { folder.bytes == data.bytes }
-  claim before save_count(folder, count) {
-    folder.bytes == data.bytes and last load returned loaded and count == loaded.receipts.size
+  claim before raise_count(folder, count) {
+    folder.bytes == data.bytes and last load_synced returned loaded and count == count_of(loaded)
   }
 
   claim if succeeds {
-    save_count returned _ or any read_count(_) returned count { count >= result.receipts.size }
+    raise_count returned _ or any read_count(_) returned count {
+      count.receipts >= result.receipts.size and count.periods.size >= result.closed.size
+    }
   }
 
   // A lost folder isn't made again, since an empty one would be in the way of its backup.
-  saved_count = read_count(data)
-  if saved_count == 0 { io.make_folders(ledger_folder(data)) }
+  saved = read_count(data)
+  if saved.is_empty() { io.make_folders(ledger_folder(data)) }
 
-  // The last run may have been killed before it synced the name of a receipt or of the count.
+  ledger = load_synced(data)
+  if not saved.covers(count_of(ledger)) { raise_count(data, count_of(ledger)) }
+  ledger
+}
+
+// Another run may not have synced the name of the last file that it saved, and a period or a count
+// mustn't outlast its files in a power cut. That run may still be at work, so the sync has to come
+// after the reading.
+fn load_synced(data: Path) -> Ledger {
+  ledger = load(data)
   io.sync(ledger_folder(data))
   io.sync(data)
-
-  ledger = load(data)
-  if ledger.batches.size > saved_count { save_count(data, ledger.batches.size) }
   ledger
 }
 
@@ -268,7 +301,7 @@ pub fn load(data: Path) -> Ledger {
   // It goes as far as the saved count, and as the highest number in the folder.
   claim before read_count(folder) { folder.bytes == data.bytes }
   claim if succeeds {
-    any read_count(_) returned count { count <= result.receipts.size }
+    any read_count(_) returned count { count.receipts <= result.receipts.size }
   }
 
   claim if succeeds {
@@ -288,29 +321,47 @@ pub fn load(data: Path) -> Ledger {
 
   claim never uses files except [files.read]
 
-  saved_count = read_count(data)
+  saved = read_count(data)
   names = io.list_names(ledger_folder(data)) catch e {
-    if saved_count == 0 or e.reason is not :missing { fail e }
-    fail Damaged { file: receipt_name(1), reason: "it's missing, with its whole folder" }
+    if saved.is_empty() or e.reason is not :missing { fail e }
+    fail Damaged {
+      file: if saved.receipts > 0 { receipt_name(1) } else { periods.file_name(1) },
+      reason: "it's missing, with its whole folder",
+      lost_periods: saved.periods,
+    }
   }
 
-  highest = names.filter_map(name => receipt_number(name)).max() else 0
-  var ledger = Ledger {}
-  read_receipts(data, edit ledger, max(highest, saved_count))
-
+  highest_receipt = names.filter_map(name => receipt_number(name)).max() else 0
   highest_period = names.filter_map(name => periods.file_number(name)).max() else 0
-  for number in 1..=highest_period {
-    period = periods.load(ledger_folder(data), number)
-    if not periods.can_follow(ledger.closed, period) {
-      fail Damaged { file: periods.file_name(number), reason: "it overlaps an earlier period" }
+  var ledger = Ledger {}
+  {
+    read_receipts(data, edit ledger, max(highest_receipt, saved.receipts))
+    for number in 1..=max(highest_period, saved.periods.size) {
+      read_period(data, edit ledger, saved.periods.get(number - 1))
     }
-
-    // Its receipts have to be there, whatever the count and the listing said.
-    read_receipts(data, edit ledger, period.receipts)
-    ledger.add_period(period)
+  } catch Damaged(damage) {
+    // Whichever file it met first, the office has to know of each period that may be paid twice.
+    fail Damaged { ..damage, lost_periods: periods.missing_from(names, saved.periods) }
   }
 
   ledger
+}
+
+// Adds the ledger's next period, which has to have the name that the count gives it, if any.
+fn read_period(data: Path, edit ledger: Ledger, counted_name: periods.Name?) {
+  number = ledger.closed.size + 1
+  period = periods.load(ledger_folder(data), number)
+  if counted_name is some(name) and name != period.name {
+    fail Damaged { file: periods.file_name(number), reason: "it isn't the period {name}" }
+  }
+
+  if not periods.can_follow(ledger.closed, period) {
+    fail Damaged { file: periods.file_name(number), reason: "it overlaps an earlier period" }
+  }
+
+  // Its receipts have to be there, whatever the count and the listing said.
+  read_receipts(data, edit ledger, period.receipts)
+  ledger.add_period(period)
 }
 
 // Counts the receipts that the ledger doesn't have yet, up to this number.
@@ -319,28 +370,27 @@ fn read_receipts(data: Path, edit ledger: Ledger, last_number: Int) {
 }
 
 // A folder that has no count, such as one with only a restored ledger, is taken as it is.
-fn read_count(data: Path) -> Size {
+fn read_count(data: Path) -> Count {
   // It reads the file that `save_count` wrote, and gets back the count that was saved there.
   claim before io.read(path, _) { path.bytes == count_path(data).bytes }
   claim every io.read(_, _) returned contents {
     every saved: Count {
-      if json.spells(contents, saved) { succeeds and result == saved.receipts }
+      if json.spells(contents, saved) { succeeds and result == saved }
     }
   }
 
   // A count that can't be read is never taken for a missing one.
   claim if succeeds {
     io.read failed io.Error { reason: :missing, .. } or any io.read(_, _) returned contents {
-      json.means_as_saved(json.unmarked(contents), Count { receipts: result })
+      json.means_as_saved(json.unmarked(contents), result)
     }
   }
 
-  contents = io.read(count_path(data)) catch io.Error { reason: :missing, .. } { return 0 }
-  count = json.decode_saved<Count>(contents) catch e {
-    fail Damaged { file: count_name, reason: "{e}" }
+  contents = io.read(count_path(data)) catch io.Error { reason: :missing, .. } {
+    return Count { receipts: 0 }
   }
 
-  count.receipts
+  json.decode_saved<Count>(contents) catch e { fail Damaged { file: count_name, reason: "{e}" } }
 }
 
 fn read_receipt(data: Path, number: Int) -> Receipt {

@@ -3,20 +3,15 @@ import server/scenarios {
   Peers, main_host, power_loss, read_file, remove_file, run_command, start_command, wait,
   write_file,
 }
-import ./forest { Forest, grand_total, pines, sync_forever, sync_once, with_machines }
+import ./forest {
+  Forest, grand_total, pines, remove_folder, sync_forever, sync_once, with_machines,
+}
 
 with scenarios, Peers = Forest {}
 
 fn receipt_name(number: Int) -> Text { "{number.zero_pad(8)}.json" }
 
 fn receipt_path(number: Int) -> Text { "data/ledger/{receipt_name(number)}" }
-
-fn remove_folder(folder: Str) {
-  main_host().edit_disk(disk => {
-    disk.files.retain((path, _) => not "{path}/".starts_with("{folder}/"))
-    disk.folders.retain((path, _) => not "{path}/".starts_with("{folder}/"))
-  })
-}
 
 // Collects two files, which the machine then deletes. Returns their receipts.
 fn collect_two_days() -> List<Text> {

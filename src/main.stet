@@ -23,7 +23,8 @@ import ./worker
 claim never uses ledger.record except [Collector.count]
 claim never uses ledger.save_receipt except [ledger.record]
 claim never uses Books.apply except [ledger.record, ledger.load]
-claim never uses ledger.save_count except [ledger.record, ledger.open]
+claim never uses ledger.raise_count except [ledger.record, ledger.open, ledger.close]
+claim never uses ledger.save_count except [ledger.raise_count]
 claim never uses periods.save except [ledger.close]
 
 // Bytes are only fetched and confirmed a piece at a time, and nothing else writes or removes a

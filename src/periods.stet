@@ -63,6 +63,17 @@ pub fn file_number(name: Str) -> Int? {
   (try (try name.strip_prefix("period-")).strip_suffix(".json")).to_int()
 }
 
+// Returns those of the periods, given in the order of closing, whose files aren't in this listing.
+pub fn missing_from(file_names: [Text], closed: [Name]) -> List<Name> {
+  numbers = Set.of(file_names.filter_map(name => file_number(name)))
+  var missing = List<Name>()
+  for at, name in closed {
+    if not numbers.has(at + 1) { missing.push(name) }
+  }
+
+  missing
+}
+
 fn path_in(folder: Path, number: Int) -> Path { "{folder}/{file_name(number)}" }
 
 // Of two runs that meet, only one can have the number.
