@@ -104,6 +104,25 @@ def test_a_long_listing():
     expect_stems("many-data", 1500, 0.5)
 
 
+def test_twenty_closings_beside_a_sync():
+    files = {f"{number}.csv": [2 * number, 2 * number + 1] for number in range(1500)}
+    command = sync_command("busy-data", [start_machine("busy", files, 0.5)]) + ["--once"]
+    harvest = [PROGRAM, "--data", "busy-data"]
+    worker = subprocess.Popen(command, stderr=subprocess.DEVNULL)
+    try:
+        wait_until(Path("busy-data/ledger/00000001.json").exists)
+        printed = {f"p{n}": run(harvest + ["close", "--period", f"p{n}"]) for n in range(20)}
+        assert worker.wait(300) == 0
+    finally:
+        worker.kill()
+
+    for name, sheet in printed.items():
+        assert run(harvest + ["totals", "--period", name, "--by", "machine"]) == sheet, name
+    rows = run(harvest + ["periods"]).splitlines()[1:]
+    assert len(rows) == 22 and rows[-1] == ",3000,1500.000", rows
+    assert all(int(row.split(",")[1]) % 2 == 0 for row in rows), rows
+
+
 def test_the_largest_file():
     machine = start_machine("largest", {})
     lines = ["stem,species,volume,note"] + [f"L{number},pine,0.125," for number in range(2**20 - 1)]
@@ -111,6 +130,14 @@ def test_the_largest_file():
     run(sync_command("largest-data", [machine]) + ["--once"])
     assert Path("largest-data/files/largest/a.csv").stat().st_size == 128 << 20
     expect_stems("largest-data", 2**20 - 1)
+
+    harvest = [PROGRAM, "--data", "largest-data"]
+    figures = ",1048575,131071.875\n"
+    assert run(harvest + ["close", "--period", "jan"]).endswith(f"\n,{figures}")
+    assert run(harvest + ["totals", "--period", "jan"]).endswith(f"\n{figures}")
+    assert run(harvest + ["periods"]).endswith(f"\njan{figures}open,0,0.000\n{figures}")
+    rows = run(harvest + ["stems", "--period", "jan"]).splitlines()[1:]
+    assert rows == [f"L{number},pine,0.125,largest,a.csv,jan" for number in range(2**20 - 1)]
 
 
 def test_a_long_header_is_read_only_once():
@@ -129,5 +156,6 @@ test_a_link_that_keeps_breaking()
 test_a_stop_during_a_stall()
 test_a_million_stems_with_a_kill_midway()
 test_a_long_listing()
+test_twenty_closings_beside_a_sync()
 test_the_largest_file()
 test_a_long_header_is_read_only_once()
