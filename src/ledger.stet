@@ -33,6 +33,9 @@ fn Count.covers(self, other: Count) -> Bool {
 }
 
 fn count_of(ledger: Ledger) -> Count {
+  claim result.receipts == ledger.receipts.size and result.periods.size == ledger.closed.size
+  claim every at, period in ledger.closed { result.periods[at] == period.name }
+
   Count { receipts: ledger.batches.size, periods: ledger.closed.map(period => period.name) }
 }
 
@@ -66,6 +69,13 @@ pub port type Ledger {
       key == (receipt.machine, receipt.file)
         and collected.version == receipt.version
         and collected.rejection == receipt.rejection
+    }
+  }
+
+  // A closed period has all of its receipts, and a name of its own.
+  claim every at, period in @closed {
+    period.receipts <= @receipts.size and every earlier in @closed[..at] {
+      earlier.name != period.name and earlier.receipts <= period.receipts
     }
   }
 
@@ -144,8 +154,10 @@ internal fn Ledger.apply(edit self, receipt: Receipt) {
   @receipts = proof_only(@receipts + [receipt])
 }
 
-internal fn Ledger.add_period(edit self, period: Period) {
-  require period.receipts <= @batches.size and periods.can_follow(@closed, period)
+fn Ledger.add_period(edit self, period: Period) {
+  proved require period.receipts <= @batches.size and periods.can_follow(@closed, period)
+
+  claim @closed == old @closed + [period] and @receipts == old @receipts
 
   @closed.push(period)
 }
@@ -153,6 +165,38 @@ internal fn Ledger.add_period(edit self, period: Period) {
 // Closes a period with all of the open stems, and returns the ledger as it then is. Receipts that
 // the worker saves meanwhile stay open.
 pub fn close(data: Path, name: periods.Name) -> Ledger {
+  // It saves one period: the next, with a new name, and with every receipt that's safely there.
+  claim before load_synced(folder) { folder.bytes == data.bytes }
+  claim periods.save.calls.size <= 1
+  claim before periods.save(folder, number, saved) {
+    folder.bytes == ledger_folder(data).bytes
+      and last load_synced returned loaded
+      and number == loaded.closed.size + 1
+      and saved.name == name
+      and saved.receipts == loaded.receipts.size
+      and every earlier in loaded.closed { earlier.name != name }
+  }
+
+  // It only returns once the period is saved, and what it returns has just that added.
+  claim if succeeds {
+    last load_synced returned loaded
+      and last periods.save(_, _, saved) returned _
+      and identical(result, Ledger { ..loaded, closed: loaded.closed + [saved] })
+  }
+
+  // The saved count is raised to cover the period, but only once that's safely saved.
+  claim before raise_count(folder, _) { folder.bytes == data.bytes and periods.save returned _ }
+  claim if succeeds {
+    last raise_count(_, count) returned _ and count == count_of(result)
+  }
+
+  // It only refuses a name that's taken, and then it saves nothing.
+  claim if fails periods.Refusal(_) {
+    periods.save never called
+      and last load_synced returned loaded
+      and any earlier in loaded.closed { earlier.name == name }
+  }
+
   var ledger = load_synced(data)
   period = Period { name, receipts: ledger.batches.size }
   if not periods.can_follow(ledger.closed, period) { fail periods.Refusal.already_closed(name) }
@@ -217,6 +261,18 @@ fn save_receipt(data: Path, number: Int, receipt: Receipt) {
 
 // The worker and `close` both raise the count, and neither may undo what the other has added.
 fn raise_count(data: Path, least: Count) {
+  claim before read_count(folder) { folder.bytes == data.bytes }
+
+  // Each part is the larger of the two, so the count never falls, and never overshoots.
+  claim if succeeds { save_count returned _ }
+  claim before save_count(folder, count) {
+    folder.bytes == data.bytes
+      and last read_count returned had
+      and count.receipts == max(had.receipts, least.receipts)
+      and count.periods.size == max(had.periods.size, least.periods.size)
+      and (count.periods == had.periods or count.periods == least.periods)
+  }
+
   _lock = io.lock("{ledger_folder(data)}/")
   saved = read_count(data)
   raised = Count {
@@ -289,6 +345,14 @@ pub fn open(data: Path) -> Ledger {
 // mustn't outlast its files in a power cut. That run may still be at work, so the sync has to come
 // after the reading.
 fn load_synced(data: Path) -> Ledger {
+  claim before load(folder) { folder.bytes == data.bytes }
+  claim if succeeds { last load returned loaded and identical(result, loaded) }
+  claim if succeeds {
+    after load(_) returned _ {
+      any io.sync(synced) returned _ { synced.bytes == ledger_folder(data).bytes }
+    }
+  }
+
   ledger = load(data)
   io.sync(ledger_folder(data))
   io.sync(data)
@@ -301,13 +365,19 @@ pub fn load(data: Path) -> Ledger {
   // It goes as far as the saved count, and as the highest number in the folder.
   claim before read_count(folder) { folder.bytes == data.bytes }
   claim if succeeds {
-    any read_count(_) returned count { count.receipts <= result.receipts.size }
+    any read_count(_) returned count {
+      count.receipts <= result.receipts.size
+        and count.periods.size <= result.closed.size
+        and every at, name in count.periods { result.closed[at].name == name }
+    }
   }
 
   claim if succeeds {
     any io.list_names(folder) returned names {
-      folder.bytes == ledger_folder(data).bytes
-        and every name in names { (receipt_number(name) else 0) <= result.receipts.size }
+      folder.bytes == ledger_folder(data).bytes and every name in names {
+        (receipt_number(name) else 0) <= result.receipts.size
+          and (periods.file_number(name) else 0) <= result.closed.size
+      }
     }
   }
 
@@ -316,6 +386,14 @@ pub fn load(data: Path) -> Ledger {
   claim if succeeds {
     every at, counted in result.receipts {
       any read_receipt(_, number) returned receipt { number == at + 1 and receipt == counted }
+    }
+  }
+
+  // The same goes for each period.
+  claim before periods.load(folder, _) { folder.bytes == ledger_folder(data).bytes }
+  claim if succeeds {
+    every at, closed in result.closed {
+      any periods.load(_, number) returned period { number == at + 1 and period == closed }
     }
   }
 
@@ -337,6 +415,11 @@ pub fn load(data: Path) -> Ledger {
   {
     read_receipts(data, edit ledger, max(highest_receipt, saved.receipts))
     for number in 1..=max(highest_period, saved.periods.size) {
+      invariant ledger.closed.size == number - 1
+      invariant every at, name in saved.periods {
+        if at < ledger.closed.size { ledger.closed[at].name == name }
+      }
+
       read_period(data, edit ledger, saved.periods.get(number - 1))
     }
   } catch Damaged(damage) {
@@ -366,6 +449,8 @@ fn read_period(data: Path, edit ledger: Ledger, counted_name: periods.Name?) {
 
 // Counts the receipts that the ledger doesn't have yet, up to this number.
 fn read_receipts(data: Path, edit ledger: Ledger, last_number: Int) {
+  claim ledger.closed == old ledger.closed
+
   while ledger.batches.size < last_number { ledger.apply(read_receipt(data, ledger.next_number())) }
 }
 

@@ -25,7 +25,10 @@ claim never uses ledger.save_receipt except [ledger.record]
 claim never uses Books.apply except [ledger.record, ledger.load]
 claim never uses ledger.raise_count except [ledger.record, ledger.open, ledger.close]
 claim never uses ledger.save_count except [ledger.raise_count]
+
+// A period is only closed by way of its saved file.
 claim never uses periods.save except [ledger.close]
+claim never uses Ledger.add_period except [ledger.close, ledger.load]
 
 // Bytes are only fetched and confirmed a piece at a time, and nothing else writes or removes a
 // file.
