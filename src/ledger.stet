@@ -72,12 +72,51 @@ pub port type Ledger {
     }
   }
 
+  // The batches share out the counted stems, with no gap or overlap.
+  claim @tally.counted.size == start_of(@batches, @batches.size)
+  claim every at, batch in @batches {
+    batch.end <= @tally.counted.size
+      and every earlier in @batches[..at] { earlier.end <= batch.end }
+  }
+
+  // A stem is in the batch of the first receipt that has it, under that one's machine and file.
+  claim every at, batch in @batches {
+    batch.machine == @receipts[at].machine and batch.file == @receipts[at].file
+  }
+  claim every at, batch in @batches {
+    every position in start_of(@batches, at)..batch.end {
+      @receipts[at].stems.has(@tally.counted.value_at(position))
+    }
+  }
+  claim every at, batch in @batches {
+    every stem in @receipts[at].stems {
+      @tally.counted.position(stem.id) is some(position) and position < batch.end
+    }
+  }
+
   // A closed period has all of its receipts, and a name of its own.
   claim every at, period in @closed {
     period.receipts <= @receipts.size and every earlier in @closed[..at] {
       earlier.name != period.name and earlier.receipts <= period.receipts
     }
   }
+
+  claim every method { grows_from(self, old self) }
+
+// Stems, batches and periods are only ever added at the end.
+pub spec fn grows_from(later: Ledger, earlier: Ledger) -> Bool {
+  later.batches.size >= earlier.batches.size
+    and later.closed.size >= earlier.closed.size
+    and later.tally.counted.size >= earlier.tally.counted.size
+    and (every at, batch in earlier.batches { later.batches[at] == batch })
+    and (every at, period in earlier.closed { later.closed[at] == period })
+    and every at in 0..earlier.tally.counted.size {
+      later.tally.counted.value_at(at) == earlier.tally.counted.value_at(at)
+    }
+}
+
+// The position of the batch's first stem.
+pub spec fn start_of(batches: [Batch], at: Int) -> Int { batches.get(at - 1)?.end else 0 }
 
 spec fn stems_of(receipts: [Receipt]) -> [Stem] { receipts.flat_map(receipt => receipt.stems) }
 

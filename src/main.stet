@@ -140,6 +140,9 @@ fn print_sheet(books: Ledger, sheet: Str) -> u8 {
 }
 
 fn close(data: Path, options: Close) -> u8 {
+  // Nothing is printed until the period is safely saved.
+  claim before io.write_stdout(_) { ledger.close returned _ }
+
   name =
     periods.Name.of(options.period.text()) else fail periods.Refusal.bad_name(options.period.text())
   books = ledger.close(data, name)

@@ -45,6 +45,15 @@ pub Overtaken is Shown {
 
 // The name of the period that has this receipt's stems.
 pub fn name_for(closed: [Period], receipt_number: Int) -> Str {
+  // It's the first period that was closed after the receipt was saved, and otherwise the open one.
+  claim (result == open_name) == every period in closed { period.receipts < receipt_number }
+  claim every at, period in closed {
+    if receipt_number <= period.receipts
+        and (every earlier in closed[..at] { earlier.receipts < receipt_number }) {
+      result == period.name
+    }
+  }
+
   closed.first_where(period => receipt_number <= period.receipts)?.name else open_name
 }
 

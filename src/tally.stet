@@ -50,6 +50,11 @@ pub fn Tally.add(edit self, stems: [Stem]) {
     @counted.get(id) == ((old self).counted.get(id) else first_reading(stems, id))
   }
 
+  // New stems go after the others, which keep their places.
+  claim every at in 0..(old self).counted.size {
+    at < @counted.size and @counted.key_at(at) == (old self).counted.key_at(at)
+  }
+
   // Stems that come again change nothing.
   claim if stems.all(stem => (old self).counted.has(stem.id)) { identical(self, old self) }
 
