@@ -1,7 +1,8 @@
 # harvest
 
 Downloads production files from forest machines over unreliable links, and counts each felled tree
-once. It resumes a broken download, and starts over if the file has changed.
+once. It resumes a broken download, and starts over if the file has changed. Closing a period
+fixes its figures for each machine, so that each tree is paid for once.
 
 ## Try it
 
@@ -33,16 +34,64 @@ SIGINT or SIGHUP, and then saves what it has received.
 | `--timeout` | `30s` | How long a link may be silent. A whole listing gets twenty times this, and at least ten minutes |
 | `--max-file-size` | `134217728` (128 MiB) | A file with more bytes is logged as a failure, and isn't fetched |
 
-The exit code is 1 if a `--once` run left files behind, 2 for a wrong option or list of machines,
-and 3 if the data folder is full, damaged, missing or in use by another worker. A rejected file is
-one that's left behind, so every `--once` run logs it and exits with 1 until the machine mends or
-deletes it.
+The exit code is 1 if a `--once` run left files behind, 2 for a wrong option, period or list of
+machines, and 3 if the data folder is full, damaged, missing or in use by another worker. A rejected
+file is one that's left behind, so every `--once` run logs it and exits with 1 until the machine
+mends or deletes it.
 
 `--once` has no deadline, so that a slow link gets through. A machine that trickles a file can hold
 a run for days, and its lock keeps out the next. To bound a run, send it SIGTERM, as this does after
 two hours. It saves what it has received, and exits with 1 if it wasn't done.
 
     timeout --preserve-status 2h tmp/main sync --data tmp/data --machines tmp/machines.json --once
+
+## Closing a month
+
+A stem belongs to the machine and file from which it was first counted, and starts in the period
+`open`. Dates play no part, so a late file's new stems go in the next period.
+
+1. Collect the last files, as above, and look at what's open. `close` and the reports all warn of
+   rejected files, whose stems have to wait for a later period unless they're mended first.
+
+       tmp/main totals --data tmp/data --period open --by machine
+
+2. Close the period. `sync` can keep running. Once the period is safely saved, this prints the
+   figures to pay by, and `totals --period 2027-01 --by machine` prints them again at any time.
+
+       tmp/main close --data tmp/data --period 2027-01
+
+       machine,species,stems,volume
+       north,pine,1,0.412
+       north,spruce,1,0.800
+       north,,2,1.212
+       ,,2,1.212
+
+3. List the stems behind the figures, in the order counted.
+
+       tmp/main stems --data tmp/data --period 2027-01
+
+       stem,species,volume,machine,file,period
+       H1-1,pine,0.412,north,monday.csv,2027-01
+       H1-2,spruce,0.800,north,monday.csv,2027-01
+
+4. Check that the period is there, and back up `tmp/data/ledger/`.
+
+       tmp/main periods --data tmp/data
+
+       period,stems,volume
+       2027-01,2,1.212
+       open,0,0.000
+       ,2,1.212
+
+Without `--period`, `totals` and `stems` cover every period. The reports change nothing, and can run
+beside `sync` and `close`.
+
+A name has 1 to 40 ASCII letters, digits or hyphens, and doesn't begin with a hyphen. `close` exits
+with 2 for any other name, for `open` and for one that's already closed. So does a report for an
+unknown period. If two `close` runs meet, one may exit with 3 and say that it closed nothing.
+
+If `close` is killed or fails, the period is wholly closed or not at all. Run it again **with the
+same name**, and it either closes the period or says that it's already closed.
 
 ## The machine's service
 
@@ -67,25 +116,34 @@ tabs around them. So a no-break space makes another identifier, which is counted
 | `files/MACHINE/NAME` | The latest readable version of each file |
 | `rejected/MACHINE/NAME` | The latest version that arrived whole but couldn't be read |
 | `partial/MACHINE/` | Downloads under way, each with a record of how much is safely saved, and a bookmark of whose turn is next |
-| `ledger/` | A receipt for each collected version, with its new stems. Back this up |
-| `receipt-count.json` | How many receipts `ledger/` has to have |
+| `ledger/` | A receipt for each collected version, with its new stems, and a `period-NUMBER.json` for each closed period. Back this up |
+| `receipt-count.json` | How many receipts `ledger/` has to have, and which periods |
 
-If the ledger has lost a receipt, as when an older backup is restored, both commands exit with 3 and
-name the first that's missing. They print no totals and fetch nothing. Putting the receipts back
-mends it.
+If the ledger has lost a receipt or a closed period, as when an older backup is restored, every
+command exits with 3. It names the first file that's missing, and the lost periods that
+`receipt-count.json` lists. Nothing is printed, fetched or closed. Putting the files back mends it.
 
-**To go on without the newest receipts, or all of them,** delete `receipt-count.json` before the
-next `sync` starts. The totals then lack their stems, unless a machine still lists them. New
-receipts take the lost ones' numbers, so don't put those back afterwards.
+**To go on without the newest receipts or periods, or all of them,** delete `receipt-count.json`
+before the next `sync` starts. The totals then lack the lost receipts' stems, unless a machine still
+lists them. New receipts and periods take the lost ones' numbers, so don't put those back afterwards.
 
-A folder with no `receipt-count.json` opens as it is, and is only guarded from its next `sync` on.
-That's one from an older version, or one that holds only a restored `ledger/`. A receipt that's
-saved just before a kill, a power cut or a failed save may wait until then too. Nor is a loss
-noticed if an older count is restored with the ledger, so restore `ledger/` and leave the count.
+**That step reopens a lost period's stems.** The next `close` takes them again, so they'll be paid
+for twice unless you allow for what was already paid. And the step doesn't help while a closed
+period lacks any of its receipts: every command exits with 3 until they're put back.
+
+A folder with no `receipt-count.json` opens as it is, and is only guarded from the start of its next
+`sync`, or from its next closing. That's one from an older version, or one that holds only a
+restored `ledger/`. A receipt or a period that's saved just before a kill, a power cut or a failed
+save may wait until then too. Nor is a loss noticed if an older count is restored with the ledger,
+so restore `ledger/` and leave the count.
+
+When you upgrade from a version that had no periods, restart the worker before the first `close`,
+or it will drop the period from the count. That version takes this one's count for damage.
 
 Every counted stem is kept in memory, at 150 to 250 MB for each million. A file of five million stems
 took 4 s and 1.7 GB to collect over loopback. While it's read, a file of very short rows can take
-30 times its size.
+30 times its size. `close` and each report read the whole ledger, which for 5.5 million stems took
+2.5 to 4 s and 1.4 GB.
 
 ## What's proved and what's tested
 
@@ -109,16 +167,35 @@ goes, printing the totals, that a file that keeps changing or failing doesn't ho
 others, and that the machines take turns to record their receipts in the one ledger.
 
 **Low totals never pass for complete ones (8, 9, 10).** Proved:
-- Loading the ledger fails unless it has every receipt up to the saved count. That count reads back
-  the same, and one that can't be read isn't taken for none.
-- Recording a receipt, or opening the ledger for `sync`, only succeeds once the count covers every
-  receipt. The count is only set to the number of a receipt that has been saved, or synced and read.
+- Loading the ledger fails unless it has every receipt and period in the saved count, and every
+  receipt of each closed period. That count reads back the same, and one that can't be read isn't
+  taken for none.
+- Recording a receipt only succeeds once the count covers it. Closing a period, or opening the
+  ledger for `sync`, only succeeds once it covers all that was loaded or closed. The count is only
+  raised from what was last read of it, and only to cover what has been saved, or read and synced.
 - `--once` only exits with 0 if every file in the last listing of each machine that it collects
   from has a receipt for that version, which isn't for a rejection.
 
 Only tested: that it collects from every machine in the list, the other exit codes, the messages,
-and that a whole ledger never looks damaged. That's tried with a kill, a power cut, a failing disk
-and `totals` at each step of a `sync`.
+that `sync` and `close` take turns to raise the count, and that a whole ledger never looks damaged.
+That's tried with a kill, a power cut, a failing disk and another command at each step of a `sync`
+or a `close`.
+
+**Each tree is paid for once (11, 12, 13).** Proved:
+- The list of stems that the reports work from has each counted stem once, in the order counted. It
+  has the machine and file of the first receipt that had it, and the first period that was closed
+  with that receipt, or else `open`. A period's list is exactly the stems that have its name.
+- Each figure is the sum of the listed stems in its group, and the groups add up to the whole list.
+  For all periods together, that's the grand total.
+- Adding receipts or periods to a ledger never changes which stems a closed period has, or their
+  species, volume, machine or file. A period that's still as it was saved reads back the same, and
+  loading takes every period in the folder, in order, or it fails.
+- `close` saves at most one period, with a new name and every receipt that it loaded, and never over
+  another. It syncs the ledger's folder first, and prints no figures until the period is saved.
+
+Only tested: which names are allowed, that each report picks the right period and groups, the order
+and printing of its rows, and what a kill, a power cut or a second run does to a closing. The
+reports are compared with a plain model, on generated files and closings.
 
 **Only whole files of one version count (3, 4).** The SHA-256 is checked on every download. It's
 proved that the bytes that are counted have the checksum that their receipt names, and that bytes
