@@ -16,9 +16,9 @@
 11. Every counted stem is in exactly one period, under the machine and file from which it was first
     counted. So both the periods and the machines add up to `totals`.
 12. A closed period's figures and stems never change, whatever is collected or closed later.
-13. A period is wholly closed or not at all, and its figures are only printed once it's safely saved.
-    It has every open stem that was counted before `close` began, and never a part of one version's
-    new stems.
+13. A period is wholly closed or not at all, and its figures are only printed once it's safely
+    saved. It has every open stem that was counted before `close` began, and never a part of one
+    version's new stems.
 
 ## Other rules
 - One wrong row rejects a whole file. It isn't fetched again until it changes, and until then

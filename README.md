@@ -125,7 +125,8 @@ command exits with 3. It names the first file that's missing, and the lost perio
 
 **To go on without the newest receipts or periods, or all of them,** delete `receipt-count.json`
 before the next `sync` starts. The totals then lack the lost receipts' stems, unless a machine still
-lists them. New receipts and periods take the lost ones' numbers, so don't put those back afterwards.
+lists them. New receipts and periods take the lost ones' numbers, so don't put those back
+afterwards.
 
 **That step reopens a lost period's stems.** The next `close` takes them again, so they'll be paid
 for twice unless you allow for what was already paid. And the step doesn't help while a closed
