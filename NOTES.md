@@ -1,5 +1,11 @@
 # Notes
 
+## Open question
+How should a misread volume be put right once its period is closed? The ticket for `correct` says
+that any counted stem can be corrected, but rule 12 says that a closed period's figures never
+change, and they may have been paid. So `correct` refuses to change such a stem's volume, with exit
+2 and the period's name. The office has to settle the difference outside the program.
+
 ## Rules that must always hold
 1. No tree is counted twice, whichever files repeat it and whenever the worker restarts.
 2. No tree is lost: every stem of a complete, readable file ends up in the totals, and stays there.
@@ -8,17 +14,22 @@
 5. A download resumes only from bytes that are confirmed as safely saved.
 6. Stopping the worker loses none of the bytes that it has received.
 7. A machine that's stalled or out of reach doesn't keep the others from being collected.
-8. With a ledger that has lost receipts or closed periods, no command prints, fetches or closes
-   anything, within the limit that README.md gives. A closed period's receipts have no such limit.
+8. With a ledger that has lost receipts, corrections or closed periods, no command prints, fetches,
+   corrects or closes anything, within the limit that README.md gives. A closed period's receipts
+   and corrections have no such limit, and nor has a corrected stem's receipt.
 9. No kill, power cut, failed save or command run beside another makes a whole ledger look damaged.
 10. `sync --once` exits with 0 only if every file in each machine's last listing has been read and
     counted.
 11. Every counted stem is in exactly one period, under the machine and file from which it was first
     counted. So both the periods and the machines add up to `totals`.
-12. A closed period's figures and stems never change, whatever is collected or closed later.
+12. A closed period's figures and stems never change, whatever is collected, corrected or closed
+    later.
 13. A period is wholly closed or not at all, and its figures are only printed once it's safely
     saved. It has every open stem that was counted before `close` began, and never a part of one
     version's new stems.
+14. A correction changes one stem's volume and nothing else.
+15. A correction is wholly made or not at all, and is only printed once it's safely saved. No later
+    file, restart, kill or power cut undoes it.
 
 ## Other rules
 - One wrong row rejects a whole file. It isn't fetched again until it changes, and until then
@@ -28,8 +39,13 @@
   Without `--once`, a rejection is only logged when it happens. It never makes `close` or a report
   fail.
 - Stems stay counted when a later version leaves them out, or the machine deletes the file.
-- The first reading of a stem stands. A later file that disagrees about its species or volume is
-  reported in the log.
+- The first reading of a stem stands, unless `correct` gives it another volume. A later file that
+  disagrees about its species or volume is reported in the log. The log only knows of the
+  corrections that were made before the worker started.
+- A closed period's stem can be corrected to the volume that it already has, since that changes no
+  figure. Like any other correction, it's saved.
+- `correct` looks at the ledger first, so damage gives exit 3 even with a bad identifier or volume.
+  It doesn't warn of rejected files.
 - Species are compared as identifiers are, so `Pine` isn't `pine`. So are periods' names, so `Open`
   can be closed.
 - `close` refuses a name that can't be a period's before it looks at the data folder. Otherwise
@@ -56,10 +72,11 @@
   longer. After that it counts as a broken link.
 - Machines have no share of the office's disk. Only one file's size is limited, so a machine with a
   great many files can fill it.
-- Any failure of the office's disk ends the worker. An unreadable receipt, period or
-  `receipt-count.json` is damage, as a missing one is. So is a period that doesn't fit with the
-  others, as when two backups are mixed. The worker only looks for damage when it starts, but it
-  ends if it later can't read `receipt-count.json`, since saving over that would forget the periods.
+- Any failure of the office's disk ends the worker. An unreadable receipt, correction, period or
+  `receipt-count.json` is damage, as a missing one is. So is a period or a correction that doesn't
+  fit with the rest, as when two backups are mixed. The worker only looks for damage when it starts,
+  but it ends if it later can't read `receipt-count.json`, since saving over that would forget the
+  periods and corrections.
 - A signal that comes while the worker is still opening the ledger ends it at once, with that
   signal's exit code. It has received nothing by then.
 - Every machine may have a connection and a file open at once, whatever `--slots` is. Reaching the
