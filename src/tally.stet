@@ -1,5 +1,5 @@
 // The running totals, in which each stem counts once.
-import ./production { CubicMeters, Stem }
+import ./production { CubicMeters, Stem, StemVolume }
 
 pub data Total { stems: Int = 0, volume: CubicMeters = 0 }
 
@@ -23,9 +23,9 @@ pub type Tally {
       == @counted.values().sum(stem => if stem.species == species { stem.volume } else { 0 })
   }
 
-  // A stem that has been counted is never dropped or changed.
+  // A stem that has been counted is never dropped, and only its volume can change.
   claim every method {
-    every id, stem in (old self).counted { @counted.get(id) == stem }
+    every id, stem in (old self).counted { @counted.get(id)?.species == stem.species }
   }
 
 pub fn Tally.new() -> Tally { Tally {} }
@@ -68,6 +68,25 @@ pub fn Tally.add(edit self, stems: [Stem]) {
     @total = @total.plus(stem)
     @by_species[stem.species] = (@by_species.get(stem.species) else Total {}).plus(stem)
   }
+}
+
+// Gives a counted stem another volume.
+pub fn Tally.correct(edit self, id: Text, volume: StemVolume) {
+  proved require @counted.has(id)
+
+  // That stem has the new volume, and keeps its species and its place. No other is touched.
+  claim @counted.get(id) == Stem { ..(old self).counted[id], volume }
+  claim every other: Text {
+    other == id or @counted.get(other) == (old self).counted.get(other)
+  }
+
+  claim @counted.keys() == (old self).counted.keys()
+
+  stem = copy @counted[id]
+  change = volume - stem.volume
+  @counted[id].volume = volume
+  @total.volume += change
+  @by_species[stem.species].volume += change
 }
 
 // What a file adds to a tally. `conflicts` are the repeats whose species or volume differs from

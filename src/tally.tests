@@ -13,6 +13,21 @@ test "a repeat isn't counted, and one that disagrees is a conflict" {
   expect tally.by_species.get("pine") == Total { stems: 1, volume: 0.5 }
 }
 
+test "a correction moves the totals by the difference, and a repeat doesn't undo it" {
+  spruce = Stem { id: "a", species: "spruce", volume: 8 }
+  larger = Stem { id: "b", species: "spruce", volume: 1.1 }
+  pine = Stem { id: "c", species: "pine", volume: 0.5 }
+  var tally = Tally.new()
+  tally.add([spruce, larger, pine])
+  tally.correct("a", 0.8)
+  tally.add([spruce])
+
+  expect tally.counted.values() == [Stem { ..spruce, volume: 0.8 }, larger, pine]
+  expect tally.total == Total { stems: 3, volume: 2.4 }
+  expect tally.by_species.get("spruce") == Total { stems: 2, volume: 1.9 }
+  expect tally.by_species.get("pine") == Total { stems: 1, volume: 0.5 }
+}
+
 // There are few identifiers, so that they're often repeated.
 type Number = Int where 0 <= it < 6
 type Species = pine | spruce | birch
