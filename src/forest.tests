@@ -144,6 +144,10 @@ pub fn collect_late_files() {
   expect run_command(sync_once).exit_code == 0
 }
 
+pub fn files_in(folder: Str) -> Map<Text, List<u8>> {
+  main_host().edit_disk(disk => disk.files.filter((path, _) => path.starts_with("{folder}/")))
+}
+
 pub fn remove_folder(folder: Str) {
   main_host().edit_disk(disk => {
     disk.files.retain((path, _) => not "{path}/".starts_with("{folder}/"))

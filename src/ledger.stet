@@ -7,6 +7,7 @@
 import io
 import json { Json }
 import semaphore
+import ./corrections { Change, Correction }
 import ./periods { Period }
 import ./production { Stem }
 import ./tally { News, Tally, Total, first_reading }
@@ -54,6 +55,7 @@ pub port type Ledger {
   pub readonly files: Map<(Text, Text), Collected> = Map(),  // by machine and name
   pub readonly batches: List<Batch> = [],                    // one for each receipt
   pub readonly closed: List<Period> = [],                    // in the order of closing
+  pub readonly corrected: List<Correction> = [],             // in the order made
   receipts: ProofOnly<List<Receipt>> = proof_only([]),       // all that it has counted, in order
 }
   claim @batches.size == @receipts.size
@@ -201,6 +203,39 @@ fn Ledger.add_period(edit self, period: Period) {
   @closed.push(period)
 }
 
+// The number of the receipt that counted this stem.
+fn Ledger.receipt_of(self, id: Text) -> Size {
+  position = @tally.counted.position(id) else fail corrections.Refusal.unknown(id)
+  @batches.partition_point(batch => batch.end <= position) + 1
+}
+
+fn Ledger.add_correction(edit self, correction: Correction) -> Change {
+  period = periods.name_for(@closed, @receipt_of(correction.stem))
+  old_volume = @tally.counted[correction.stem].volume
+  if period != periods.open_name and correction.volume != old_volume {
+    fail corrections.Refusal.closed(correction.stem, period)
+  }
+
+  @tally.correct(correction.stem, correction.volume)
+  @corrected.push(correction)
+  Change { stem: correction.stem, old_volume, new_volume: correction.volume }
+}
+
+// Gives a counted stem another volume. Both are read as a production file's cells are, but only
+// after the ledger, since damage comes first.
+pub fn correct(data: Path, stem_cell: Str, volume_cell: Str) -> Change {
+  var ledger = load_synced(data)
+  stem = production.read_label(stem_cell, "stem") catch _ {
+    fail corrections.Refusal.bad_stem(stem_cell)
+  }
+
+  volume = production.read_volume(volume_cell) else fail corrections.Refusal.bad_volume(volume_cell)
+  correction = Correction { stem, volume, receipt: ledger.receipt_of(stem) }
+  change = ledger.add_correction(correction)
+  corrections.save(ledger_folder(data), ledger.corrected.size, correction)
+  change
+}
+
 // Closes a period with all of the open stems, and returns the ledger as it then is. Receipts that
 // the worker saves meanwhile stay open.
 pub fn close(data: Path, name: periods.Name) -> Ledger {
@@ -237,7 +272,7 @@ pub fn close(data: Path, name: periods.Name) -> Ledger {
   }
 
   var ledger = load_synced(data)
-  period = Period { name, receipts: ledger.batches.size }
+  period = Period { name, receipts: ledger.batches.size, corrections: ledger.corrected.size }
   if not periods.can_follow(ledger.closed, period) { fail periods.Refusal.already_closed(name) }
   periods.save(ledger_folder(data), ledger.closed.size + 1, period)
   ledger.add_period(period)
@@ -398,8 +433,9 @@ fn load_synced(data: Path) -> Ledger {
   ledger
 }
 
-// Needs no lock, since receipts and periods are saved in order and never change. It fails at one
-// that's missing or unreadable, because the totals would be too low, or stems paid for twice.
+// Needs no lock, since receipts, corrections and periods are saved in order and never change. It
+// fails at one that's missing or unreadable, because the totals would be wrong, or stems paid for
+// twice.
 pub fn load(data: Path) -> Ledger {
   // It goes as far as the saved count, and as the highest number in the folder.
   claim before read_count(folder) { folder.bytes == data.bytes }
@@ -450,6 +486,7 @@ pub fn load(data: Path) -> Ledger {
 
   highest_receipt = names.filter_map(name => receipt_number(name)).max() else 0
   highest_period = names.filter_map(name => periods.file_number(name)).max() else 0
+  highest_correction = names.filter_map(name => corrections.file_number(name)).max() else 0
   var ledger = Ledger {}
   {
     read_receipts(data, edit ledger, max(highest_receipt, saved.receipts))
@@ -461,6 +498,8 @@ pub fn load(data: Path) -> Ledger {
 
       read_period(data, edit ledger, saved.periods.get(number - 1))
     }
+
+    read_corrections(data, edit ledger, highest_correction)
   } catch Damaged(damage) {
     // Whichever file it met first, the office has to know of each period that may be paid twice.
     fail Damaged { ..damage, lost_periods: periods.missing_from(names, saved.periods) }
@@ -481,9 +520,24 @@ fn read_period(data: Path, edit ledger: Ledger, counted_name: periods.Name?) {
     fail Damaged { file: periods.file_name(number), reason: "it overlaps an earlier period" }
   }
 
-  // Its receipts have to be there, whatever the count and the listing said.
+  // Its receipts and corrections have to be there, whatever the count and the listing said.
   read_receipts(data, edit ledger, period.receipts)
+  read_corrections(data, edit ledger, period.corrections)
   ledger.add_period(period)
+}
+
+// Makes the corrections that the ledger doesn't have yet, up to this number.
+fn read_corrections(data: Path, edit ledger: Ledger, last_number: Int) {
+  while ledger.corrected.size < last_number {
+    number = ledger.corrected.size + 1
+    correction = corrections.load(ledger_folder(data), number)
+
+    // Its receipt has to be there too, even if that was saved while the folder was being listed.
+    read_receipts(data, edit ledger, correction.receipt)
+    _ = ledger.add_correction(correction) catch refusal {
+      fail Damaged { file: corrections.file_name(number), reason: "{refusal}" }
+    }
+  }
 }
 
 // Counts the receipts that the ledger doesn't have yet, up to this number.

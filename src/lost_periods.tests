@@ -3,8 +3,8 @@ import server/scenarios {
   Peers, main_host, read_file, remove_file, run_command, start_command, wait, write_file,
 }
 import ./forest {
-  Forest, collect_late_files, list_rows, remove_folder, sheet_rows, sync_forever, sync_once,
-  with_machines,
+  Forest, collect_late_files, files_in, list_rows, remove_folder, sheet_rows, sync_forever,
+  sync_once, with_machines,
 }
 
 with scenarios, Peers = Forest {}
@@ -12,10 +12,6 @@ with scenarios, Peers = Forest {}
 const count = "data/receipt-count.json"
 const first_period = "data/ledger/period-00000001.json"
 const second_period = "data/ledger/period-00000002.json"
-
-fn files_in(folder: Str) -> Map<Text, List<u8>> {
-  main_host().edit_disk(disk => disk.files.filter((path, _) => path.starts_with("{folder}/")))
-}
 
 fn restore(backup: Map<Text, List<u8>>) {
   remove_folder("data/ledger")

@@ -1,4 +1,5 @@
 // harvest sync --data FOLDER --machines FILE [--once]
+// harvest correct --data FOLDER --stem ID --volume VOLUME
 // harvest close --data FOLDER --period NAME
 // harvest totals --data FOLDER [--period NAME] [--by machine]
 // harvest periods --data FOLDER
@@ -10,6 +11,7 @@ import settings
 import ./bookmark { Bookmark }
 import ./breakdown
 import ./collector { Collector }
+import ./corrections
 import ./fleet
 import ./ledger { Books, Ledger }
 import ./partial
@@ -47,6 +49,7 @@ claim never uses files except [
   ledger.save_receipt,
   ledger.save_count,
   periods.save,
+  corrections.save,
   partial.open,
   partial.Partial.append,
   partial.discard,
@@ -61,11 +64,12 @@ data Options {
 }
 
 type Command =
-  | sync(Sync)      // collect the machines' files
-  | close(Close)    // move the open stems into a closed period, and print its totals by machine
-  | totals(Totals)  // print the stems and cubic meters of each species, as CSV
-  | periods         // print those of each period
-  | stems(Stems)    // print each stem, with its machine, file and period
+  | sync(Sync)        // collect the machines' files
+  | correct(Correct)  // give a counted stem another volume
+  | close(Close)      // move the open stems into a closed period, and print its totals by machine
+  | totals(Totals)    // print the stems and cubic meters of each species, as CSV
+  | periods           // print those of each period
+  | stems(Stems)      // print each stem, with its machine, file and period
 
 data Sync {
   machines: cli.File,  // a JSON file with each machine's name and URL
@@ -74,6 +78,11 @@ data Sync {
   slots: Slots = 4,  // download from this many machines at once
   timeout: Interval = 30s,  // give up on a link that's silent for this long
   max_file_size: Size = 134_217_728,  // leave a file on its machine if it has more bytes than this
+}
+
+data Correct {
+  stem: cli.AnyText,    // its identifier
+  volume: cli.AnyText,  // in cubic meters, from 0 to 10000, with at most 3 decimals
 }
 
 data Close {
@@ -96,6 +105,7 @@ type Interval = Duration where it > 0s, "must be more than 0s"
 
 Options is cli.Cli { data as "--data FOLDER", command as "COMMAND" }
 Sync is cli.Cli { machines as "--machines FILE" }
+Correct is cli.Cli { stem as "--stem ID", volume as "--volume VOLUME" }
 Close is cli.Cli { period as "--period NAME" }
 Totals is cli.Cli { period as "--period NAME", grouping as "--by" }
 Stems is cli.Cli { period as "--period NAME" }
@@ -139,6 +149,12 @@ fn print_sheet(books: Ledger, sheet: Str) -> u8 {
   0
 }
 
+fn correct(data: Path, options: Correct) -> u8 {
+  change = ledger.correct(data, options.stem.text(), options.volume.text())
+  io.write_stdout(report.correction(change))
+  0
+}
+
 fn close(data: Path, options: Close) -> u8 {
   // Nothing is printed until the period is safely saved.
   claim before io.write_stdout(_) { ledger.close returned _ }
@@ -177,12 +193,14 @@ fn main() -> u8 {
   {
     match options.command {
       :sync(sync_options) => sync(data, sync_options)
+      :correct(correct_options) => correct(data, correct_options)
       :close(close_options) => close(data, close_options)
       :totals(totals_options) => print_totals(data, totals_options)
       :periods => print_periods(data)
       :stems(stems_options) => print_stems(data, stems_options)
     }
   } catch e {
-    io.report(if e is periods.Refusal(_) { bad_setting } else { storage_failed }, "harvest: {e}")
+    is_refused = e is periods.Refusal(_) | corrections.Refusal(_)
+    io.report(if is_refused { bad_setting } else { storage_failed }, "harvest: {e}")
   }
 }

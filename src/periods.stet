@@ -1,6 +1,7 @@
 // A closed period is a numbered file beside the receipts, which says how many of them there were.
 // It has the stems of those that no earlier period has. Receipts never change, and new ones get
 // higher numbers, so one atomic save fixes its stems for good, without the worker's help.
+// It also says how many corrections there were, since no later one may change its figures.
 import io
 import json { Json }
 import ./ledger { Damaged }
@@ -10,7 +11,7 @@ pub const open_name = "open"
 
 pub type Name = Text where is_name(it)
 
-pub data Period { name: Name, receipts: Size }
+pub data Period { name: Name, receipts: Size, corrections: Size = 0 }
 
 pub Period is Json { is_saved = true }
 
@@ -63,7 +64,11 @@ pub fn is_known(closed: [Period], name: Str) -> Bool {
 
 // Whether this period can be the next one to be closed.
 pub fn can_follow(closed: [Period], next: Period) -> Bool {
-  closed.all(period => period.name != next.name and period.receipts <= next.receipts)
+  closed.all(period => {
+    period.name != next.name
+      and period.receipts <= next.receipts
+      and period.corrections <= next.corrections
+  })
 }
 
 pub fn file_name(number: Int) -> Text { "period-{number.zero_pad(8)}.json" }

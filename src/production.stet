@@ -94,12 +94,12 @@ fn Columns.read(self, row: [Text]) -> Stem? {
   }
 }
 
-fn read_label(cell: Str, column: Str) -> Label {
+pub fn read_label(cell: Str, column: Str) -> Label {
   Label.of(cell.trim_chars(padding))
     else fail Unreadable { reason: "{column}: can't be blank, or have a control character" }
 }
 
-fn read_volume(cell: Str) -> StemVolume? {
+pub fn read_volume(cell: Str) -> StemVolume? {
   if cell.bytes.any(byte => byte is 'e' | 'E') { return none }  // `read` would take an exponent.
   StemVolume.of(try CubicMeters.read(cell.trim_chars(padding)))
 }

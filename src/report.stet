@@ -1,6 +1,7 @@
 // The totals as the office reads them.
 import csv
 import ./breakdown { Entry }
+import ./corrections { Change }
 import ./periods { Period }
 import ./tally { Tally, Total }
 
@@ -59,6 +60,13 @@ pub fn by_period(closed: [Period], entries: [Entry]) -> Text {
   }
 
   write_total(edit sheet, [""], breakdown.total(entries))
+  sheet.take_text()
+}
+
+// Returns CSV with one row, for the stem that was corrected.
+pub fn correction(change: Change) -> Text {
+  var sheet = new_sheet(["stem", "old_volume", "new_volume"])
+  sheet.write_row([change.stem, "{change.old_volume}", "{change.new_volume}"])
   sheet.take_text()
 }
 
