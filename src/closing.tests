@@ -42,8 +42,13 @@ type Species = spruce | pine
 type Machine = south | north
 data Row { number: Number, species: Species, liters: u16 }
 type Rows = List<Row> where it.size <= 4
-type Step = collect(machine: Machine, is_first_file: Bool, rows: Rows) | close
-type Steps = List<Step> where it.size <= 7
+
+type Step =
+  | collect(machine: Machine, is_first_file: Bool, rows: Rows)
+  | correct(number: Number, liters: u16?)  // With none, it's given the volume that it has.
+  | close
+
+type Steps = List<Step> where it.size <= 10
 
 // The model labels each stem, and closes a period by changing the labels.
 data Labeled { row: Row, machine: Machine, file: Text, period: Text }
@@ -77,7 +82,21 @@ fn expect_reports(option: Str, stems: [Labeled]) {
     == stems.map(stem => "{stem.row.text()},{stem.machine.name},{stem.file},{stem.period}")
 }
 
-test "however files and closings follow each other, every report matches a plain model" (
+fn expect_correction(edit stems: List<Labeled>, number: Number, new_liters: u16?) {
+  found = stems.find_where(stem => stem.row.number == number)
+  old_liters = found.map(at => stems[at].row.liters) else 0
+  liters = new_liters else old_liters
+  run = run_command("correct --data data --stem s{number} --volume {cubic_meters(liters)}")
+  if found is some(at) and (stems[at].period == "open" or liters == old_liters) {
+    row = "s{number},{cubic_meters(old_liters)},{cubic_meters(liters)}"
+    expect run.exit_code == 0 and run.stdout == "stem,old_volume,new_volume\n{row}\n"
+    stems[at].row.liters = liters
+  } else {
+    expect run.exit_code == 2 and run.stdout == ""
+  }
+}
+
+test "however files, corrections and closings follow each other, the reports match a plain model" (
   steps: Steps,
 ) {
   set_time_limit(120s)
@@ -95,6 +114,7 @@ test "however files and closings follow each other, every report matches a plain
             stems.push(Labeled { row, machine, file, period: "open" })
           }
         }
+        :correct(number, liters) => expect_correction(edit stems, number, liters)
         :close => {
           name = "p{9 - names.size}"  // The order of closing isn't that of the names.
           expect sheet_rows("close --period {name}")
