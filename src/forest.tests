@@ -2,7 +2,9 @@
 import codec
 import json
 import sha256
-import server/scenarios { FakeResponse, PeerRequest, Peers, main_host, peer_address, run_command }
+import server/scenarios {
+  FakeResponse, PeerRequest, Peers, main_host, peer_address, run_command, write_file,
+}
 import ./main
 
 with Peers = Forest {}
@@ -153,4 +155,29 @@ pub fn remove_folder(folder: Str) {
     disk.files.retain((path, _) => not "{path}/".starts_with("{folder}/"))
     disk.folders.retain((path, _) => not "{path}/".starts_with("{folder}/"))
   })
+}
+
+pub fn restore(backup: Map<Text, List<u8>>) {
+  remove_folder("data/ledger")
+  for path, contents in backup { write_file(path, contents) }
+}
+
+// Every command has to say each of these words, and do nothing.
+pub fn expect_damage(words: Str) {
+  listings = Peers.listings
+  files = files_in("data")
+  reports = ["totals", "totals --period nil", "periods", "stems"].map(name => "{name} --data data")
+  changes: List<Text> = [
+    sync_once,
+    "close --data data --period mar",
+    "correct --data data --stem H1-2 --volume 1",
+    "correct --data data --stem nil --volume none",
+  ]
+  for command in changes + reports {
+    run = run_command(command)
+    expect run.exit_code == 3 and run.stdout == "" and run.stderr.contains("the ledger is damaged")
+    for word in words.words() { expect run.stderr.contains(word) }
+  }
+
+  expect Peers.listings == listings and files_in("data") == files
 }

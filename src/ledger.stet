@@ -2,8 +2,8 @@
 // each file. One atomic save both marks a file as done and counts its stems, so no crash can leave
 // one without the other. The totals aren't saved, but added up from the receipts at each start.
 //
-// A ledger that has lost its newest receipts or periods looks whole, so their count is saved
-// outside it, in DATA/receipt-count.json. The count may lag behind them, but is never ahead.
+// A ledger that has lost its newest receipts, corrections or periods looks whole, so their count is
+// saved outside it, in DATA/receipt-count.json. The count may lag behind them, but is never ahead.
 import io
 import json { Json }
 import semaphore
@@ -23,21 +23,27 @@ pub data Receipt {
 pub Receipt is Json { is_saved = true }
 
 // It names the periods, so that the office can be told which it has lost.
-data Count { receipts: Size, periods: List<periods.Name> = [] }
+data Count { receipts: Size, periods: List<periods.Name> = [], corrections: Size = 0 }
 
 Count is Json { is_saved = true }
 
-fn Count.is_empty(self) -> Bool { @receipts == 0 and @periods.is_empty() }
+fn Count.is_empty(self) -> Bool { @receipts == 0 and @periods.is_empty() and @corrections == 0 }
 
 fn Count.covers(self, other: Count) -> Bool {
-  @receipts >= other.receipts and @periods.size >= other.periods.size
+  @receipts >= other.receipts
+    and @periods.size >= other.periods.size
+    and @corrections >= other.corrections
 }
 
 fn count_of(ledger: Ledger) -> Count {
   claim result.receipts == ledger.receipts.size and result.periods.size == ledger.closed.size
   claim every at, period in ledger.closed { result.periods[at] == period.name }
 
-  Count { receipts: ledger.batches.size, periods: ledger.closed.map(period => period.name) }
+  Count {
+    receipts: ledger.batches.size,
+    periods: ledger.closed.map(period => period.name),
+    corrections: ledger.corrected.size,
+  }
 }
 
 // The version of a file that was collected last.
@@ -233,6 +239,7 @@ pub fn correct(data: Path, stem_cell: Str, volume_cell: Str) -> Change {
   correction = Correction { stem, volume, receipt: ledger.receipt_of(stem) }
   change = ledger.add_correction(correction)
   corrections.save(ledger_folder(data), ledger.corrected.size, correction)
+  raise_count(data, count_of(ledger))
   change
 }
 
@@ -333,7 +340,7 @@ fn save_receipt(data: Path, number: Int, receipt: Receipt) {
   io.save_new(receipt_path(data, number), json.encode(receipt))
 }
 
-// The worker and `close` both raise the count, and neither may undo what the other has added.
+// The worker, `correct` and `close` all raise the count, and none may undo what another has added.
 fn raise_count(data: Path, least: Count) {
   claim before read_count(folder) { folder.bytes == data.bytes }
 
@@ -352,6 +359,7 @@ fn raise_count(data: Path, least: Count) {
   raised = Count {
     receipts: max(saved.receipts, least.receipts),
     periods: if least.periods.size > saved.periods.size { least.periods } else { saved.periods },
+    corrections: max(saved.corrections, least.corrections),
   }
 
   save_count(data, raised)
@@ -499,7 +507,7 @@ pub fn load(data: Path) -> Ledger {
       read_period(data, edit ledger, saved.periods.get(number - 1))
     }
 
-    read_corrections(data, edit ledger, highest_correction)
+    read_corrections(data, edit ledger, max(highest_correction, saved.corrections))
   } catch Damaged(damage) {
     // Whichever file it met first, the office has to know of each period that may be paid twice.
     fail Damaged { ..damage, lost_periods: periods.missing_from(names, saved.periods) }

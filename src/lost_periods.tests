@@ -3,8 +3,8 @@ import server/scenarios {
   Peers, main_host, read_file, remove_file, run_command, start_command, wait, write_file,
 }
 import ./forest {
-  Forest, collect_late_files, files_in, list_rows, remove_folder, sheet_rows, sync_forever,
-  sync_once, with_machines,
+  Forest, collect_late_files, expect_damage, files_in, list_rows, remove_folder, restore,
+  sheet_rows, sync_forever, sync_once, with_machines,
 }
 
 with scenarios, Peers = Forest {}
@@ -12,25 +12,6 @@ with scenarios, Peers = Forest {}
 const count = "data/receipt-count.json"
 const first_period = "data/ledger/period-00000001.json"
 const second_period = "data/ledger/period-00000002.json"
-
-fn restore(backup: Map<Text, List<u8>>) {
-  remove_folder("data/ledger")
-  for path, contents in backup { write_file(path, contents) }
-}
-
-// Every command has to say each of these words, and do nothing.
-fn expect_damage(words: Str) {
-  listings = Peers.listings
-  files = files_in("data")
-  reports = ["totals", "totals --period nil", "periods", "stems"].map(name => "{name} --data data")
-  for command in [sync_once, "close --data data --period mar"] + reports {
-    run = run_command(command)
-    expect run.exit_code == 3 and run.stdout == "" and run.stderr.contains("the ledger is damaged")
-    for word in words.words() { expect run.stderr.contains(word) }
-  }
-
-  expect Peers.listings == listings and files_in("data") == files
-}
 
 fn close_two_months() {
   collect_late_files()

@@ -25,7 +25,14 @@ import ./worker
 claim never uses ledger.record except [Collector.count]
 claim never uses ledger.save_receipt except [ledger.record]
 claim never uses Books.apply except [ledger.record, ledger.load]
-claim never uses ledger.raise_count except [ledger.record, ledger.open, ledger.close]
+
+claim never uses ledger.raise_count except [
+  ledger.record,
+  ledger.open,
+  ledger.correct,
+  ledger.close,
+]
+
 claim never uses ledger.save_count except [ledger.raise_count]
 
 // A period is only closed by way of its saved file.
