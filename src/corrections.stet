@@ -41,7 +41,7 @@ pub data Overtaken {}
 
 pub Overtaken is Shown {
   fn text(self) -> LogLine {
-    "another run has just changed the ledger, so this one corrected nothing"
+    "another run has just closed a period or made a correction, so this one corrected nothing"
   }
 }
 
@@ -52,6 +52,8 @@ pub fn file_number(name: Str) -> Int? {
 }
 
 fn path_in(folder: Path, number: Int) -> Path { "{folder}/{file_name(number)}" }
+
+pub fn is_saved(folder: Path, number: Int) -> Bool { io.exists(path_in(folder, number)) }
 
 // Of two runs that meet, only one can have the number.
 pub fn save(folder: Path, number: Int, correction: Correction) {

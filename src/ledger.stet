@@ -238,7 +238,14 @@ pub fn correct(data: Path, stem_cell: Str, volume_cell: Str) -> Change {
   volume = production.read_volume(volume_cell) else fail corrections.Refusal.bad_volume(volume_cell)
   correction = Correction { stem, volume, receipt: ledger.receipt_of(stem) }
   change = ledger.add_correction(correction)
-  corrections.save(ledger_folder(data), ledger.corrected.size, correction)
+  in_turn(data, () => {
+    if periods.is_saved(ledger_folder(data), ledger.closed.size + 1) {
+      fail corrections.Overtaken {}
+    }
+
+    corrections.save(ledger_folder(data), ledger.corrected.size, correction)
+  })
+
   raise_count(data, count_of(ledger))
   change
 }
@@ -281,10 +288,25 @@ pub fn close(data: Path, name: periods.Name) -> Ledger {
   var ledger = load_synced(data)
   period = Period { name, receipts: ledger.batches.size, corrections: ledger.corrected.size }
   if not periods.can_follow(ledger.closed, period) { fail periods.Refusal.already_closed(name) }
-  periods.save(ledger_folder(data), ledger.closed.size + 1, period)
+  in_turn(data, () => {
+    if corrections.is_saved(ledger_folder(data), ledger.corrected.size + 1) {
+      fail periods.Overtaken {}
+    }
+
+    periods.save(ledger_folder(data), ledger.closed.size + 1, period)
+  })
+
   ledger.add_period(period)
   raise_count(data, count_of(ledger))
   ledger
+}
+
+// A closing that missed a correction would pay for the old volume, and a correction that missed a
+// closing would change what was paid. So each looks for the other and saves in one turn. The worker
+// needs a turn to raise the count, so none is held for as long as it takes to load the ledger.
+fn in_turn<E>(data: Path, work: fn() fails E) {
+  _lock = io.lock("{ledger_folder(data)}/")
+  work()
 }
 
 // Saves the receipt, without the stems that earlier ones have, and then counts it.
@@ -354,15 +376,16 @@ fn raise_count(data: Path, least: Count) {
       and (count.periods == had.periods or count.periods == least.periods)
   }
 
-  _lock = io.lock("{ledger_folder(data)}/")
-  saved = read_count(data)
-  raised = Count {
-    receipts: max(saved.receipts, least.receipts),
-    periods: if least.periods.size > saved.periods.size { least.periods } else { saved.periods },
-    corrections: max(saved.corrections, least.corrections),
-  }
+  in_turn(data, () => {
+    saved = read_count(data)
+    raised = Count {
+      receipts: max(saved.receipts, least.receipts),
+      periods: if least.periods.size > saved.periods.size { least.periods } else { saved.periods },
+      corrections: max(saved.corrections, least.corrections),
+    }
 
-  save_count(data, raised)
+    save_count(data, raised)
+  })
 }
 
 fn save_count(data: Path, count: Count) {

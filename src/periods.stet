@@ -40,7 +40,7 @@ pub data Overtaken {}
 
 pub Overtaken is Shown {
   fn text(self) -> LogLine {
-    "another run has just closed a period, so this one closed nothing"
+    "another run has just closed a period or made a correction, so this one closed nothing"
   }
 }
 
@@ -96,6 +96,8 @@ pub proof fn names_read_back(number: Int) {
 }
 
 fn path_in(folder: Path, number: Int) -> Path { "{folder}/{file_name(number)}" }
+
+pub fn is_saved(folder: Path, number: Int) -> Bool { io.exists(path_in(folder, number)) }
 
 // Of two runs that meet, only one can have the number.
 pub fn save(folder: Path, number: Int, period: Period) {
