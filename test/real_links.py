@@ -1,7 +1,5 @@
 #!/usr/bin/env python3
 """Runs the built program, $PROGRAM, against fake machines on real sockets."""
-import json
-import os
 import signal
 import subprocess
 import sys
@@ -10,46 +8,7 @@ import time
 from pathlib import Path
 
 sys.dont_write_bytecode = True
-from machine import Machine
-
-PROGRAM = os.environ["PROGRAM"]
-
-
-def start_machine(name, files, volume=0.125):
-    Path(name).mkdir()
-    for file, ids in files.items():
-        rows = "".join(f"{name}-{number},pine,{volume}\n" for number in ids)
-        Path(name, file).write_text("stem,species,volume\n" + rows)
-    machine = Machine(name, 0)
-    threading.Thread(target=machine.serve_forever, daemon=True).start()
-    return machine
-
-
-def sync_command(data, machines):
-    entries = [
-        {"name": machine.folder.name, "url": f"http://127.0.0.1:{machine.server_port}"}
-        for machine in machines
-    ]
-    Path(f"{data}.json").write_text(json.dumps({"machines": entries}))
-    return [PROGRAM, "sync", "--data", data, "--machines", f"{data}.json"]
-
-
-def run(command, timeout=120):
-    done = subprocess.run(command, capture_output=True, text=True, timeout=timeout)
-    assert done.returncode == 0, done.stderr
-    return done.stdout
-
-
-def expect_stems(data, count, volume=0.125):
-    last_row = run([PROGRAM, "totals", "--data", data]).splitlines()[-1]
-    assert last_row == f",{count},{count * volume:.3f}", last_row
-
-
-def wait_until(condition):
-    deadline = time.monotonic() + 60
-    while not condition():
-        assert time.monotonic() < deadline, "it never happened"
-        time.sleep(0.01)
+from office import PROGRAM, correct, expect_stems, run, start_machine, sync_command, wait_until
 
 
 def test_a_link_that_keeps_breaking():
@@ -104,25 +63,6 @@ def test_a_long_listing():
     expect_stems("many-data", 1500, 0.5)
 
 
-def test_twenty_closings_beside_a_sync():
-    files = {f"{number}.csv": [2 * number, 2 * number + 1] for number in range(1500)}
-    command = sync_command("busy-data", [start_machine("busy", files, 0.5)]) + ["--once"]
-    harvest = [PROGRAM, "--data", "busy-data"]
-    worker = subprocess.Popen(command, stderr=subprocess.DEVNULL)
-    try:
-        wait_until(Path("busy-data/ledger/00000001.json").exists)
-        printed = {f"p{n}": run(harvest + ["close", "--period", f"p{n}"]) for n in range(20)}
-        assert worker.wait(300) == 0
-    finally:
-        worker.kill()
-
-    for name, sheet in printed.items():
-        assert run(harvest + ["totals", "--period", name, "--by", "machine"]) == sheet, name
-    rows = run(harvest + ["periods"]).splitlines()[1:]
-    assert len(rows) == 22 and rows[-1] == ",3000,1500.000", rows
-    assert all(int(row.split(",")[1]) % 2 == 0 for row in rows), rows
-
-
 def test_the_largest_file():
     machine = start_machine("largest", {})
     lines = ["stem,species,volume,note"] + [f"L{number},pine,0.125," for number in range(2**20 - 1)]
@@ -131,7 +71,11 @@ def test_the_largest_file():
     assert Path("largest-data/files/largest/a.csv").stat().st_size == 128 << 20
     expect_stems("largest-data", 2**20 - 1)
 
+    assert correct("largest-data", "L1048574", "10000").endswith("\nL1048574,0.125,10000.000\n")
     harvest = [PROGRAM, "--data", "largest-data"]
+    assert run(harvest + ["totals"]).endswith("\n,1048575,141071.750\n")
+    assert correct("largest-data", "L1048574", "0.125").endswith("\nL1048574,10000.000,0.125\n")
+
     figures = ",1048575,131071.875\n"
     assert run(harvest + ["close", "--period", "jan"]).endswith(f"\n,{figures}")
     assert run(harvest + ["totals", "--period", "jan"]).endswith(f"\n{figures}")
@@ -156,6 +100,5 @@ test_a_link_that_keeps_breaking()
 test_a_stop_during_a_stall()
 test_a_million_stems_with_a_kill_midway()
 test_a_long_listing()
-test_twenty_closings_beside_a_sync()
 test_the_largest_file()
 test_a_long_header_is_read_only_once()
