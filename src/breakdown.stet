@@ -45,8 +45,8 @@ pub fn entries(books: Ledger) -> List<Entry> {
   found
 }
 
-// Whatever is collected or closed later, a closed period neither gains a stem nor loses one, and
-// each stays as it was. Otherwise a tree could be paid for twice, or never.
+// Whatever is collected, corrected or closed later, a closed period neither gains a stem nor loses
+// one, and each stays as it was. Otherwise a tree could be paid for twice, or never.
 pub proof fn closed_periods_stand(earlier: Ledger, later: Ledger, period: periods.Period) {
   require grows_from(later, earlier) and earlier.closed.has(period)
 

@@ -9,7 +9,7 @@ import json { Json }
 import semaphore
 import ./corrections { Change, Correction }
 import ./periods { Period }
-import ./production { Stem }
+import ./production { Stem, StemVolume }
 import ./tally { News, Tally, Total, first_reading }
 
 pub data Receipt {
@@ -38,6 +38,7 @@ fn Count.covers(self, other: Count) -> Bool {
 fn count_of(ledger: Ledger) -> Count {
   claim result.receipts == ledger.receipts.size and result.periods.size == ledger.closed.size
   claim every at, period in ledger.closed { result.periods[at] == period.name }
+  claim result.corrections == ledger.corrected.size
 
   Count {
     receipts: ledger.batches.size,
@@ -66,10 +67,13 @@ pub port type Ledger {
 }
   claim @batches.size == @receipts.size
 
-  // The tally has the first reading of every stem on those receipts, and nothing else.
+  // The tally has the first reading of every stem on those receipts, and nothing else. Only a
+  // stem's latest correction overrules that, and only for its volume.
   claim every id: Text {
-    @tally.counted.get(id) == first_reading(stems_of(@receipts), id)
+    @tally.counted.get(id)
+      == with_volume(first_reading(stems_of(@receipts), id), latest_volume(@corrected, id))
   }
+  claim every correction in @corrected { @tally.counted.has(correction.stem) }
 
   // A version is only taken as collected if it has a receipt.
   claim every key, collected in @files {
@@ -93,7 +97,7 @@ pub port type Ledger {
   }
   claim every at, batch in @batches {
     every position in start_of(@batches, at)..batch.end {
-      @receipts[at].stems.has(@tally.counted.value_at(position))
+      any stem in @receipts[at].stems { stem.id == @tally.counted.value_at(position).id }
     }
   }
   claim every at, batch in @batches {
@@ -102,25 +106,46 @@ pub port type Ledger {
     }
   }
 
-  // A closed period has all of its receipts, and a name of its own.
+  // A closed period has all of its receipts and corrections, and a name of its own.
+  claim every period in @closed {
+    period.receipts <= @batches.size and period.corrections <= @corrected.size
+  }
   claim every at, period in @closed {
-    period.receipts <= @receipts.size and every earlier in @closed[..at] {
+    every earlier in @closed[..at] {
       earlier.name != period.name and earlier.receipts <= period.receipts
     }
   }
 
   claim every method { grows_from(self, old self) }
 
-// Stems, batches and periods are only ever added at the end.
+// Stems, batches, corrections and periods are only ever added at the end. Only a stem's volume can
+// change, and only while it's open.
 pub spec fn grows_from(later: Ledger, earlier: Ledger) -> Bool {
   later.batches.size >= earlier.batches.size
     and later.closed.size >= earlier.closed.size
+    and later.corrected.size >= earlier.corrected.size
     and later.tally.counted.size >= earlier.tally.counted.size
     and (every at, batch in earlier.batches { later.batches[at] == batch })
     and (every at, period in earlier.closed { later.closed[at] == period })
-    and every at in 0..earlier.tally.counted.size {
-      later.tally.counted.value_at(at) == earlier.tally.counted.value_at(at)
+    and (every at, correction in earlier.corrected { later.corrected[at] == correction })
+    and (every at in 0..earlier.tally.counted.size {
+      later.tally.counted.value_at(at).id == earlier.tally.counted.value_at(at).id
+        and later.tally.counted.value_at(at).species == earlier.tally.counted.value_at(at).species
+    })
+    and every period in earlier.closed {
+      every at in 0..start_of(earlier.batches, period.receipts) {
+        later.tally.counted.value_at(at) == earlier.tally.counted.value_at(at)
+      }
     }
+}
+
+spec fn latest_volume(made: [Correction], id: Text) -> StemVolume? {
+  made.last_where(correction => correction.stem == id)?.volume
+}
+
+spec fn with_volume(reading: Stem?, volume: StemVolume?) -> Stem? {
+  stem = try reading
+  Stem { ..stem, volume: volume else stem.volume }
 }
 
 // The position of the batch's first stem.
@@ -203,6 +228,7 @@ internal fn Ledger.apply(edit self, receipt: Receipt) {
 
 fn Ledger.add_period(edit self, period: Period) {
   proved require period.receipts <= @batches.size and periods.can_follow(@closed, period)
+  proved require period.corrections == @corrected.size
 
   claim @closed == old @closed + [period] and @receipts == old @receipts
 
@@ -211,11 +237,42 @@ fn Ledger.add_period(edit self, period: Period) {
 
 // The number of the receipt that counted this stem.
 fn Ledger.receipt_of(self, id: Text) -> Size {
+  claim fails == not @tally.counted.has(id)
+  claim if succeeds {
+    1 <= result <= @batches.size
+      and @tally.counted.position(id) is some(position)
+      and start_of(@batches, result - 1) <= position < @batches[result - 1].end
+  }
+
   position = @tally.counted.position(id) else fail corrections.Refusal.unknown(id)
   @batches.partition_point(batch => batch.end <= position) + 1
 }
 
+spec fn Ledger.can_correct(self, correction: Correction) -> Bool {
+  position = @tally.counted.position(correction.stem) else return false
+  @tally.counted.value_at(position).volume == correction.volume
+    or every period in @closed { start_of(@batches, period.receipts) <= position }
+}
+
 fn Ledger.add_correction(edit self, correction: Correction) -> Change {
+  // It's only refused for an unknown stem, or if it would change a closed period's figures.
+  claim fails == not (old self).can_correct(correction)
+  claim if fails { identical(self, old self) }
+
+  // That stem has the new volume, and nothing else changes.
+  claim if succeeds {
+    (old self).tally.counted.get(correction.stem) is some(stem)
+      and @tally.counted.get(stem.id) == Stem { ..stem, volume: correction.volume }
+      and result == Change { stem: stem.id, old_volume: stem.volume, new_volume: correction.volume }
+      and @corrected == old @corrected + [correction]
+  }
+
+  claim identical(self, Ledger { ..old self, tally: @tally, corrected: @corrected })
+  claim @tally.counted.keys() == (old self).tally.counted.keys()
+  claim every other: Text {
+    other == correction.stem or @tally.counted.get(other) == (old self).tally.counted.get(other)
+  }
+
   period = periods.name_for(@closed, @receipt_of(correction.stem))
   old_volume = @tally.counted[correction.stem].volume
   if period != periods.open_name and correction.volume != old_volume {
@@ -230,6 +287,54 @@ fn Ledger.add_correction(edit self, correction: Correction) -> Change {
 // Gives a counted stem another volume. Both are read as a production file's cells are, but only
 // after the ledger, since damage comes first.
 pub fn correct(data: Path, stem_cell: Str, volume_cell: Str) -> Change {
+  // It saves one correction: the next, with the stem and volume that were asked for.
+  claim before load_synced(folder) { folder.bytes == data.bytes }
+  claim corrections.save.calls.size <= 1
+  claim before corrections.save(folder, number, saved) {
+    folder.bytes == ledger_folder(data).bytes
+      and last load_synced returned loaded
+      and number == loaded.corrected.size + 1
+      and loaded.can_correct(saved)
+      and last production.read_label(stem_cell, _) returned stem
+      and saved.stem == stem
+      and last production.read_volume(volume_cell) returned some(volume)
+      and saved.volume == volume
+  }
+
+  // It first makes sure that no period has been closed since it loaded the ledger.
+  claim before periods.is_saved(folder, number) {
+    folder.bytes == ledger_folder(data).bytes
+      and last load_synced returned loaded
+      and number == loaded.closed.size + 1
+  }
+
+  claim before corrections.save(_, _, _) { last periods.is_saved returned false }
+
+  // It only returns once the correction is saved, and it tells of the volume that this replaced.
+  claim if succeeds {
+    last load_synced returned loaded
+      and last corrections.save(_, _, saved) returned _
+      and result.stem == saved.stem
+      and result.new_volume == saved.volume
+      and loaded.tally.counted.get(saved.stem)?.volume == result.old_volume
+  }
+
+  // The saved count is raised to cover the correction, but only once that's safely saved.
+  claim if succeeds { raise_count returned _ }
+  claim before raise_count(folder, count) {
+    folder.bytes == data.bytes
+      and last load_synced returned loaded
+      and last corrections.save(_, number, _) returned _
+      and count.corrections == number
+      and count.receipts == loaded.receipts.size
+      and count.periods.size == loaded.closed.size
+  }
+
+  // One that's refused saves nothing.
+  claim if fails corrections.Refusal(_) {
+    corrections.save never called and raise_count never called
+  }
+
   var ledger = load_synced(data)
   stem = production.read_label(stem_cell, "stem") catch _ {
     fail corrections.Refusal.bad_stem(stem_cell)
@@ -262,8 +367,18 @@ pub fn close(data: Path, name: periods.Name) -> Ledger {
       and number == loaded.closed.size + 1
       and saved.name == name
       and saved.receipts == loaded.receipts.size
+      and saved.corrections == loaded.corrected.size
       and every earlier in loaded.closed { earlier.name != name }
   }
+
+  // It first makes sure that no correction has been made since it loaded the ledger.
+  claim before corrections.is_saved(folder, number) {
+    folder.bytes == ledger_folder(data).bytes
+      and last load_synced returned loaded
+      and number == loaded.corrected.size + 1
+  }
+
+  claim before periods.save(_, _, _) { last corrections.is_saved returned false }
 
   // It only returns once the period is saved, and what it returns has just that added.
   claim if succeeds {
@@ -337,6 +452,7 @@ pub fn record(data: Path, receipt: Receipt) -> News {
       and last save_receipt(_, number, _) returned _
       and count.receipts == number
       and count.periods.is_empty()
+      and count.corrections == 0
   }
 
   semaphore.with_permit(RecordingTurn, () => {
@@ -374,6 +490,7 @@ fn raise_count(data: Path, least: Count) {
       and count.receipts == max(had.receipts, least.receipts)
       and count.periods.size == max(had.periods.size, least.periods.size)
       and (count.periods == had.periods or count.periods == least.periods)
+      and count.corrections == max(had.corrections, least.corrections)
   }
 
   in_turn(data, () => {
@@ -433,7 +550,9 @@ pub fn open(data: Path) -> Ledger {
 
   claim if succeeds {
     raise_count returned _ or any read_count(_) returned count {
-      count.receipts >= result.receipts.size and count.periods.size >= result.closed.size
+      count.receipts >= result.receipts.size
+        and count.periods.size >= result.closed.size
+        and count.corrections >= result.corrected.size
     }
   }
 
@@ -473,6 +592,7 @@ pub fn load(data: Path) -> Ledger {
   claim if succeeds {
     any read_count(_) returned count {
       count.receipts <= result.receipts.size
+        and count.corrections <= result.corrected.size
         and count.periods.size <= result.closed.size
         and every at, name in count.periods { result.closed[at].name == name }
     }
@@ -483,6 +603,7 @@ pub fn load(data: Path) -> Ledger {
       folder.bytes == ledger_folder(data).bytes and every name in names {
         (receipt_number(name) else 0) <= result.receipts.size
           and (periods.file_number(name) else 0) <= result.closed.size
+          and (corrections.file_number(name) else 0) <= result.corrected.size
       }
     }
   }
@@ -500,6 +621,16 @@ pub fn load(data: Path) -> Ledger {
   claim if succeeds {
     every at, closed in result.closed {
       any periods.load(_, number) returned period { number == at + 1 and period == closed }
+    }
+  }
+
+  // And for each correction.
+  claim before corrections.load(folder, _) { folder.bytes == ledger_folder(data).bytes }
+  claim if succeeds {
+    every at, made in result.corrected {
+      any corrections.load(_, number) returned correction {
+        number == at + 1 and correction == made
+      }
     }
   }
 
@@ -523,6 +654,8 @@ pub fn load(data: Path) -> Ledger {
     read_receipts(data, edit ledger, max(highest_receipt, saved.receipts))
     for number in 1..=max(highest_period, saved.periods.size) {
       invariant ledger.closed.size == number - 1
+      invariant ledger.batches.size >= max(highest_receipt, saved.receipts)
+      invariant ledger.corrected.size == (ledger.closed.last()?.corrections else 0)
       invariant every at, name in saved.periods {
         if at < ledger.closed.size { ledger.closed[at].name == name }
       }
@@ -541,6 +674,17 @@ pub fn load(data: Path) -> Ledger {
 
 // Adds the ledger's next period, which has to have the name that the count gives it, if any.
 fn read_period(data: Path, edit ledger: Ledger, counted_name: periods.Name?) {
+  // The corrections that were made after the last closing are still to come.
+  proved require ledger.corrected.size == (ledger.closed.last()?.corrections else 0)
+
+  claim if succeeds {
+    ledger.closed.last() is some(added)
+      and ledger.closed == old ledger.closed + [added]
+      and (counted_name is none or counted_name == added.name)
+      and ledger.corrected.size == added.corrections
+      and ledger.batches.size >= old ledger.batches.size
+  }
+
   number = ledger.closed.size + 1
   period = periods.load(ledger_folder(data), number)
   if counted_name is some(name) and name != period.name {
@@ -559,7 +703,14 @@ fn read_period(data: Path, edit ledger: Ledger, counted_name: periods.Name?) {
 
 // Makes the corrections that the ledger doesn't have yet, up to this number.
 fn read_corrections(data: Path, edit ledger: Ledger, last_number: Int) {
+  claim ledger.closed == old ledger.closed and ledger.batches.size >= old ledger.batches.size
+  claim if succeeds {
+    ledger.corrected.size == max(old ledger.corrected.size, last_number)
+  }
+
   while ledger.corrected.size < last_number {
+    invariant ledger.batches.size >= old ledger.batches.size
+
     number = ledger.corrected.size + 1
     correction = corrections.load(ledger_folder(data), number)
 
@@ -573,7 +724,10 @@ fn read_corrections(data: Path, edit ledger: Ledger, last_number: Int) {
 
 // Counts the receipts that the ledger doesn't have yet, up to this number.
 fn read_receipts(data: Path, edit ledger: Ledger, last_number: Int) {
-  claim ledger.closed == old ledger.closed
+  claim ledger.closed == old ledger.closed and ledger.corrected == old ledger.corrected
+  claim if succeeds {
+    ledger.batches.size == max(old ledger.batches.size, last_number)
+  }
 
   while ledger.batches.size < last_number { ledger.apply(read_receipt(data, ledger.next_number())) }
 }

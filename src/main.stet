@@ -18,6 +18,7 @@ import ./partial
 import ./periods
 import ./report
 import ./service
+import ./tally { Tally }
 import ./worker
 
 // The other modules' claims are about these functions, so nothing may go around them. A stem is
@@ -38,6 +39,11 @@ claim never uses ledger.save_count except [ledger.raise_count]
 // A period is only closed by way of its saved file.
 claim never uses periods.save except [ledger.close]
 claim never uses Ledger.add_period except [ledger.close, ledger.load]
+
+// A volume is only changed by way of a saved correction.
+claim never uses corrections.save except [ledger.correct]
+claim never uses Ledger.add_correction except [ledger.correct, ledger.load]
+claim never uses Tally.correct except [Ledger.add_correction]
 
 // Bytes are only fetched and confirmed a piece at a time, and nothing else writes or removes a
 // file.
@@ -157,6 +163,9 @@ fn print_sheet(books: Ledger, sheet: Str) -> u8 {
 }
 
 fn correct(data: Path, options: Correct) -> u8 {
+  // Nothing is printed until the correction is safely saved.
+  claim before io.write_stdout(_) { ledger.correct returned _ }
+
   change = ledger.correct(data, options.stem.text(), options.volume.text())
   io.write_stdout(report.correction(change))
   0
