@@ -2,7 +2,8 @@
 
 Downloads production files from forest machines over unreliable links, and counts each felled tree
 once. It resumes a broken download, and starts over if the file has changed. Closing a period
-fixes its figures for each machine, so that each tree is paid for once.
+fixes its figures for each machine, so that each tree is paid for once. Until then, a misread volume
+can be put right.
 
 ## Try it
 
@@ -34,10 +35,10 @@ SIGINT or SIGHUP, and then saves what it has received.
 | `--timeout` | `30s` | How long a link may be silent. A whole listing gets twenty times this, and at least ten minutes |
 | `--max-file-size` | `134217728` (128 MiB) | A file with more bytes is logged as a failure, and isn't fetched |
 
-The exit code is 1 if a `--once` run left files behind, 2 for a wrong option, period or list of
-machines, and 3 if the data folder is full, damaged, missing or in use by another worker. A rejected
-file is one that's left behind, so every `--once` run logs it and exits with 1 until the machine
-mends or deletes it.
+The exit code is 1 if a `--once` run left files behind, 2 for a wrong option, period, correction or
+list of machines, and 3 if the data folder is full, damaged, missing or in use by another worker. A
+rejected file is one that's left behind, so every `--once` run logs it and exits with 1 until the
+machine mends or deletes it.
 
 `--once` has no deadline, so that a slow link gets through. A machine that trickles a file can hold
 a run for days, and its lock keeps out the next. To bound a run, send it SIGTERM, as this does after
@@ -84,7 +85,11 @@ A stem belongs to the machine and file from which it was first counted, and star
        ,2,1.212
 
 Without `--period`, `totals` and `stems` cover every period. The reports change nothing, and can run
-beside `sync` and `close`.
+beside `sync`, `correct` and `close`.
+
+In all of the CSV that's printed, a cell that looks like a formula, such as `=A1`, gets a `'` before
+it, so that a spreadsheet won't run it. The `'` isn't part of the identifier, species or name, so
+leave it out of `--stem`.
 
 A name has 1 to 40 ASCII letters, digits or hyphens, and doesn't begin with a hyphen. `close` exits
 with 2 for any other name, for `open` and for one that's already closed. So does a report for an
@@ -92,6 +97,29 @@ unknown period. If two `close` runs meet, one may exit with 3 and say that it cl
 
 If `close` is killed or fails, the period is wholly closed or not at all. Run it again **with the
 same name**, and it either closes the period or says that it's already closed.
+
+## Correcting a volume
+
+A stem's first reading stands, so a mended file doesn't put a misread volume right. If `H1-2` had
+come in as 8, and its period were still open, this would:
+
+    tmp/main correct --data tmp/data --stem H1-2 --volume 0.8
+
+    stem,old_volume,new_volume
+    H1-2,8.000,0.800
+
+That's printed once the correction is safely saved, and the reports and `close` then use the new
+volume. The stem keeps its species, machine, file and place, and the copy of the file stays as it
+was sent. A stem can be corrected again, and the latest correction stands. `sync` can keep running,
+though its log won't know of the correction until it's restarted.
+
+**Correct a stem before you close its period.** A closed period's figures never change, so `correct`
+refuses to give one of its stems another volume. It exits with 2 and changes nothing, as it does for
+an unknown stem, or a volume that a production file couldn't have.
+
+If it meets a `close` or another `correct`, one may exit with 3 and say that it closed or corrected
+nothing. If it's killed or fails, the correction is wholly made or not at all. Either way, run it
+again.
 
 ## The machine's service
 
@@ -116,35 +144,39 @@ tabs around them. So a no-break space makes another identifier, which is counted
 | `files/MACHINE/NAME` | The latest readable version of each file |
 | `rejected/MACHINE/NAME` | The latest version that arrived whole but couldn't be read |
 | `partial/MACHINE/` | Downloads under way, each with a record of how much is safely saved, and a bookmark of whose turn is next |
-| `ledger/` | A receipt for each collected version, with its new stems, and a `period-NUMBER.json` for each closed period. Back this up |
-| `receipt-count.json` | How many receipts `ledger/` has to have, and which periods |
+| `ledger/` | A receipt for each collected version, with its new stems, a `correction-NUMBER.json` for each correction, and a `period-NUMBER.json` for each closed period. Back this up |
+| `receipt-count.json` | How many receipts and corrections `ledger/` has to have, and which periods |
 
-If the ledger has lost a receipt or a closed period, as when an older backup is restored, every
-command exits with 3. It names the first file that's missing, and the lost periods that
-`receipt-count.json` lists. Nothing is printed, fetched or closed. Putting the files back mends it.
+If the ledger has lost a receipt, a correction or a closed period, as when an older backup is
+restored, every command exits with 3. It names the first file that's missing, and the lost periods
+that `receipt-count.json` lists. Nothing is printed, fetched, corrected or closed. Putting the files
+back mends it.
 
-**To go on without the newest receipts or periods, or all of them,** delete `receipt-count.json`
-before the next `sync` starts. The totals then lack the lost receipts' stems, unless a machine still
-lists them. New receipts and periods take the lost ones' numbers, so don't put those back
-afterwards.
+**To go on without the newest receipts, corrections or periods, or all of them,** delete
+`receipt-count.json` before the next `sync` starts. The totals then lack the lost receipts' stems,
+unless a machine still lists them, and the lost corrections have to be made again. New files take
+the lost ones' numbers, so don't put those back afterwards.
 
 **That step reopens a lost period's stems.** The next `close` takes them again, so they'll be paid
 for twice unless you allow for what was already paid. And the step doesn't help while a closed
-period lacks any of its receipts: every command exits with 3 until they're put back.
+period lacks any of its receipts or corrections: every command exits with 3 until they're put back.
+Nor does it while a correction lacks its stem's receipt. If that can't be put back, delete that
+correction's file and the later ones too, and make them again.
 
 A folder with no `receipt-count.json` opens as it is, and is only guarded from the start of its next
-`sync`, or from its next closing. That's one from an older version, or one that holds only a
-restored `ledger/`. A receipt or a period that's saved just before a kill, a power cut or a failed
-save may wait until then too. Nor is a loss noticed if an older count is restored with the ledger,
-so restore `ledger/` and leave the count.
+`sync`, or from its next correction or closing. That's one from an older version, or one that holds
+only a restored `ledger/`. A receipt, a correction or a period that's saved just before a kill, a
+power cut or a failed save may wait until then too. Nor is a loss noticed if an older count is
+restored with the ledger, so restore `ledger/` and leave the count.
 
-When you upgrade from a version that had no periods, restart the worker before the first `close`,
-or it will drop the period from the count. That version takes this one's count for damage.
+When you upgrade from a version that had no `correct`, restart the worker before the first `correct`
+or `close`. Older versions take this one's count for damage, so one that's still running exits with
+3, and one from before there were periods drops them and the corrections from the count.
 
 Every counted stem is kept in memory, at 150 to 250 MB for each million. A file of five million stems
 took 4 s and 1.7 GB to collect over loopback. While it's read, a file of very short rows can take
-30 times its size. `close` and each report read the whole ledger, which for 5.5 million stems took
-2.5 to 4 s and 1.4 GB.
+30 times its size. `correct`, `close` and each report read the whole ledger, which for 5.5 million
+stems took 2.5 to 4.5 s and up to 1.4 GB. With 100,000 corrections, it took 1 to 2 s more.
 
 ## What's proved and what's tested
 
@@ -152,8 +184,8 @@ The numbers are those of the rules in NOTES.md.
 
 **Each tree counts once, and none is lost (1, 2).** Proved:
 - The tally has the first reading of each identifier, even if one file has it twice, and never drops
-  or changes one. The total count and volume, and those of each species, are exactly those of the
-  counted stems.
+  one. Only a correction changes one. The total count and volume, and those of each species, are
+  exactly those of the counted stems.
 - A file's receipt has every stem that was read from it and that the ledger didn't have yet. It's
   saved after the copy of the file, and before its stems are counted. It never replaces another.
 - A receipt that's still as it was saved reads back the same. Loading the ledger counts every
@@ -168,19 +200,20 @@ goes, printing the totals, that a file that keeps changing or failing doesn't ho
 others, and that the machines take turns to record their receipts in the one ledger.
 
 **Low totals never pass for complete ones (8, 9, 10).** Proved:
-- Loading the ledger fails unless it has every receipt and period in the saved count, and every
-  receipt of each closed period. That count reads back the same, and one that can't be read isn't
-  taken for none.
-- Recording a receipt only succeeds once the count covers it. Closing a period, or opening the
-  ledger for `sync`, only succeeds once it covers all that was loaded or closed. The count is only
-  raised from what was last read of it, and only to cover what has been saved, or read and synced.
+- Loading the ledger fails unless it has every receipt, correction and period in the saved count,
+  every receipt and correction of each closed period, and every corrected stem. That count reads
+  back the same, and one that can't be read isn't taken for none.
+- Recording a receipt only succeeds once the count covers it. Correcting a stem, closing a period or
+  opening the ledger for `sync` only succeeds once it covers all that was loaded or added. The count
+  is only raised from what was last read of it, and only to cover what has been saved, or read and
+  synced.
 - `--once` only exits with 0 if every file in the last listing of each machine that it collects
   from has a receipt for that version, which isn't for a rejection.
 
 Only tested: that it collects from every machine in the list, the other exit codes, the messages,
-that `sync` and `close` take turns to raise the count, and that a whole ledger never looks damaged.
-That's tried with a kill, a power cut, a failing disk and another command at each step of a `sync`
-or a `close`.
+that the commands take turns to raise the count, and that a whole ledger never looks damaged. That's
+tried with a kill, a power cut, a failing disk and another command at each step of a `sync`, a
+`correct` or a `close`.
 
 **Each tree is paid for once (11, 12, 13).** Proved:
 - The list of stems that the reports work from has each counted stem once, in the order counted. It
@@ -188,15 +221,30 @@ or a `close`.
   with that receipt, or else `open`. A period's list is exactly the stems that have its name.
 - Each figure is the sum of the listed stems in its group, and the groups add up to the whole list.
   For all periods together, that's the grand total.
-- Adding receipts or periods to a ledger never changes which stems a closed period has, or their
-  species, volume, machine or file. A period that's still as it was saved reads back the same, and
-  loading takes every period in the folder, in order, or it fails.
-- `close` saves at most one period, with a new name and every receipt that it loaded, and never over
-  another. It syncs the ledger's folder first, and prints no figures until the period is saved.
+- Adding receipts, corrections or periods to a ledger never changes which stems a closed period has,
+  or their species, volume, machine or file. A period that's still as it was saved reads back the
+  same, and loading takes every period in the folder, in order, or it fails.
+- `close` saves at most one period, with a new name and every receipt and correction that it loaded,
+  and never over another. It syncs the ledger's folder first, and prints no figures until the period
+  is saved.
 
 Only tested: which names are allowed, that each report picks the right period and groups, the order
 and printing of its rows, and what a kill, a power cut or a second run does to a closing. The
-reports are compared with a plain model, on generated files and closings.
+reports are compared with a plain model, on generated files, corrections and closings.
+
+**A correction changes one volume, and lasts (14, 15).** Proved:
+- A correction gives its stem the new volume, and changes no other stem, and no stem's species,
+  machine, file, period or place. The sums above still hold. The ledger only refuses one whose stem
+  isn't counted, or that would change a closed period's volume.
+- A stem has the volume of its latest correction, whatever receipts come before or after.
+- `correct` saves at most one correction, with the stem and volume that it read, and never over
+  another. It saves none if it refuses, and prints no row until the correction is saved. The old
+  volume that it finds is the one in the ledger that it loaded.
+- A correction that's still as it was saved reads back the same, and loading makes every correction
+  in the folder, in order, or it fails.
+
+Only tested: reading the identifier and the volume, printing the row, what a kill or a power cut
+does to a correction, and that a correction and a closing that meet never miss each other.
 
 **Only whole files of one version count (3, 4).** The SHA-256 is checked on every download. It's
 proved that the bytes that are counted have the checksum that their receipt names, and that bytes
@@ -223,7 +271,7 @@ It's proved that nothing is fetched of a file whose listed size is over the limi
 `--max-file-size`, and that a single run ends, are only tested.
 
 The compiler checks that only the functions that these proofs are about can add to the ledger,
-confirm bytes or write a file. The proofs stop at the calls that the worker makes. They take it that
-the disk keeps what was synced, and don't say that the work ever succeeds. That's tested, in
-simulations with kills, power cuts, failing disks and lost replies, and by a script that runs the
-built program on real sockets with a million stems.
+change a volume, confirm bytes or write a file. The proofs stop at the calls that the worker makes.
+They take it that the disk keeps what was synced, and don't say that the work ever succeeds. That's
+tested, in simulations with kills, power cuts, failing disks and lost replies, and by scripts that
+run the built program on real sockets with a million stems.
