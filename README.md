@@ -173,10 +173,10 @@ When you upgrade from a version that had no `correct`, restart the worker before
 or `close`. Older versions take this one's count for damage, so one that's still running exits with
 3, and one from before there were periods drops them and the corrections from the count.
 
-Every counted stem is kept in memory, at 150 to 250 MB for each million. A file of five million stems
-took 4 s and 1.7 GB to collect over loopback. While it's read, a file of very short rows can take
-30 times its size. `correct`, `close` and each report read the whole ledger, which for 5.5 million
-stems took 2.5 to 4.5 s and up to 1.4 GB. With 100,000 corrections, it took 1 to 2 s more.
+Every counted stem is kept in memory, at 150 to 250 MB for each million. A file of five million
+stems took 4 s and 1.7 GB to collect over loopback. While it's read, a file of very short rows can
+take 30 times its size. `correct`, `close` and each report read the whole ledger, which for 5.5
+million stems took 2.5 to 4.5 s and up to 1.4 GB. With 100,000 corrections, it took 1 to 2 s more.
 
 ## What's proved and what's tested
 
