@@ -180,16 +180,23 @@ million stems took 2.5 to 4.5 s and up to 1.4 GB. With 100,000 corrections, it t
 
 ## What's proved and what's tested
 
-The numbers are those of the rules in NOTES.md.
+The numbers are those of the rules in NOTES.md. Three limits apply throughout:
+- A tree is known only by its identifier. Two trees that share one count as one, and a tree that's
+  spelled in two ways counts as two.
+- The ledger's files have to stay as they were saved. One that's edited, or swapped for another
+  that fits, is believed, even if that changes a closed period.
+- The proofs take it that the disk keeps what was synced, and don't say that the work ever succeeds.
+  That's tested, in simulations with kills, power cuts, failing disks and lost replies, and by
+  scripts that run the built program on real sockets with a million stems.
 
 **Each tree counts once, and none is lost (1, 2).** Proved:
-- The tally has the first reading of each identifier, even if one file has it twice, and never drops
-  one. Only a correction changes one. The total count and volume, and those of each species, are
-  exactly those of the counted stems.
+- Each identifier is counted once, by its first reading, even if one file has it twice. A counted
+  stem is never dropped, and only a correction changes it.
+- The total count and volume, and those of each species, are exactly those of the counted stems.
 - A file's receipt has every stem that was read from it and that the ledger didn't have yet. It's
   saved after the copy of the file, and before its stems are counted. It never replaces another.
-- A receipt that's still as it was saved reads back the same. Loading the ledger counts every
-  receipt up to the highest number in its folder, and nothing else, or it fails.
+- A receipt reads back as it was saved. Loading the ledger counts every receipt up to the highest
+  number in its folder, and nothing else, or it fails.
 - The files that are read from a listing are exactly the entries in its JSON, with none dropped or
   altered.
 - A listed file is only passed over if that version of it has a receipt. A machine is only called
@@ -199,14 +206,13 @@ Only tested: joining the pieces of a listing as they arrive, reading a file's ro
 goes, printing the totals, that a file that keeps changing or failing doesn't hold up the machine's
 others, and that the machines take turns to record their receipts in the one ledger.
 
-**Low totals never pass for complete ones (8, 9, 10).** Proved:
-- Loading the ledger fails unless it has every receipt, correction and period in the saved count,
-  every receipt and correction of each closed period, and every corrected stem. That count reads
-  back the same, and one that can't be read isn't taken for none.
-- Recording a receipt only succeeds once the count covers it. Correcting a stem, closing a period or
-  opening the ledger for `sync` only succeeds once it covers all that was loaded or added. The count
-  is only raised from what was last read of it, and only to cover what has been saved, or read and
-  synced.
+**Lost ledger files and unfinished runs are noticed (8, 9, 10).** Proved:
+- Loading the ledger fails if it lacks a receipt, correction or period that `receipt-count.json`
+  counts. It also fails if a closed period lacks any of its own, or a corrected stem is missing.
+- That count reads back as it was saved, and an unreadable one isn't taken for a missing one.
+- Saving a receipt, a correction or a period only succeeds once the count includes it. `sync` brings
+  the count up to date when it starts, and so do `correct` and `close` when they succeed.
+- A command never lowers the count that it read, or raises it to include what isn't safely saved.
 - `--once` only exits with 0 if every file in the last listing of each machine that it collects
   from has a receipt for that version, which isn't for a rejection.
 
@@ -215,22 +221,27 @@ that the commands take turns to raise the count, and that a whole ledger never l
 tried with a kill, a power cut, a failing disk and another command at each step of a `sync`, a
 `correct` or a `close`.
 
+A running worker doesn't notice a loss from the ledger. And `close` and the reports don't warn of
+files that haven't arrived, so go by the exit code of `sync --once` for that.
+
 **Each tree is paid for once (11, 12, 13).** Proved:
-- The list of stems that the reports work from has each counted stem once, in the order counted. It
-  has the machine and file of the first receipt that had it, and the first period that was closed
-  with that receipt, or else `open`. A period's list is exactly the stems that have its name.
+- The reports work from a list that has each counted stem once, in the order counted. A stem has the
+  machine and file of its first receipt, and is in the first period that was closed with that
+  receipt, or else in `open`. Asking for a period gives exactly its stems.
 - Each figure is the sum of the listed stems in its group, and the groups add up to the whole list.
   For all periods together, that's the grand total.
-- Adding receipts, corrections or periods to a ledger never changes which stems a closed period has,
-  or their species, volume, machine or file. A period that's still as it was saved reads back the
-  same, and loading takes every period in the folder, in order, or it fails.
+- Once a command has loaded a closed period, no receipt, correction or period that it adds changes
+  that period's stems, or their species, volume, machine or file.
+- A period reads back as it was saved, and loading takes every period in the folder, in order, or it
+  fails.
 - `close` saves at most one period, with a new name and every receipt and correction that it loaded,
   and never over another. It syncs the ledger's folder first, and prints no figures until the period
   is saved.
 
-Only tested: which names are allowed, that each report picks the right period and groups, the order
-and printing of its rows, and what a kill, a power cut or a second run does to a closing. The
-reports are compared with a plain model, on generated files, corrections and closings.
+Only tested: that a later report gives the same figures as `close` printed, which names are allowed,
+that each report picks the right period and groups, the order and printing of its rows, and what a
+kill, a power cut or a second run does to a closing. The reports are compared with a plain model, on
+generated files, corrections and closings.
 
 **A correction changes one volume, and lasts (14, 15).** Proved:
 - A correction gives its stem the new volume, and changes no other stem, and no stem's species,
@@ -240,16 +251,17 @@ reports are compared with a plain model, on generated files, corrections and clo
 - `correct` saves at most one correction, with the stem and volume that it read, and never over
   another. It saves none if it refuses, and prints no row until the correction is saved. The old
   volume that it finds is the one in the ledger that it loaded.
-- A correction that's still as it was saved reads back the same, and loading makes every correction
-  in the folder, in order, or it fails.
+- A correction reads back as it was saved, and loading applies every correction in the folder, in
+  order, or it fails.
 
 Only tested: reading the identifier and the volume, printing the row, what a kill or a power cut
 does to a correction, and that a correction and a closing that meet never miss each other.
 
 **Only whole files of one version count (3, 4).** The SHA-256 is checked on every download. It's
 proved that the bytes that are counted have the checksum that their receipt names, and that bytes
-which have it pass the check. That keeps out an unfinished or spliced file, even from a machine that
-misbehaves. Throwing away the partial copy of a changed file is only tested.
+which have it pass the check. That keeps out an unfinished or spliced download. But the checksum is
+the machine's own, so a file that it lists while half written passes too. Rejecting one that ends in
+the middle of a row is only tested, as is throwing away the partial copy of a changed file.
 
 **A download resumes from confirmed bytes (5).** Proved:
 - New bytes are written right after the confirmed ones, in their own version's file, and are synced
@@ -263,15 +275,12 @@ Only tested: that the HTTP request asks for that range, and that an answer with 
 **Stopping loses nothing (6).** It's proved that all the bytes that a fetch returns are confirmed,
 unless saving them fails, and that the worker looks for a stop before it begins a file. It's only
 tested that a stop makes a fetch return what it has, and that it doesn't interrupt the work on the
-disk.
+disk. If stopping takes over 30 s, the worker ends as if it had been killed.
 
 **A stalled machine doesn't stop the others (7).** This is only tested, as are timeouts, delays and
-slots. The tests have more stalled machines than slots, and answers and listings that never end.
-It's proved that nothing is fetched of a file whose listed size is over the limit. That the limit is
-`--max-file-size`, and that a single run ends, are only tested.
+slots. The tests have more stalled machines than slots, and answers and listings that never end, but
+none uses HTTPS. It's proved that nothing is fetched of a file whose listed size is over the limit.
+That the limit is `--max-file-size`, and that a `--once` run ends, are only tested.
 
 The compiler checks that only the functions that these proofs are about can add to the ledger,
-change a volume, confirm bytes or write a file. The proofs stop at the calls that the worker makes.
-They take it that the disk keeps what was synced, and don't say that the work ever succeeds. That's
-tested, in simulations with kills, power cuts, failing disks and lost replies, and by scripts that
-run the built program on real sockets with a million stems.
+change a volume, confirm bytes or write a file.
