@@ -71,3 +71,84 @@ Each of these was tried. They follow from what README.md or NOTES.md says, but c
   species took 4 s to report, and 200,000 receipts in 2,000 periods took 3 s.
 
 Not tried: real power cuts and a full disk.
+
+## 2027-01-06, a second review, of 5987816
+
+Three more bugs. The first two keep a small file that's still growing from being collected, and the
+third is slight. None miscounted a stem. Each was seen with the built program and fake machines on
+real sockets. The code is the same as at the review above, whose bugs weren't tried again.
+
+### Bugs, worst first
+
+**1. Slow or stalled machines keep a healthy one from being collected while it's felling.**
+- Input: `north` answers each request in 0.3 s, and lists one file, `today.csv`. That starts with 10
+  stems (200 bytes), and gains one every 45 s. Eight other machines each list a file of 1.8 MB, and
+  send 2,000 bytes a second. Run `sync --interval 10s` or `sync --once`, with the default four slots.
+- Right answer: `north`'s stems are counted when its turn comes. NOTES.md says that other machines
+  slow it down, "but can't stop" it (rule 7). It only excuses a file that "changes faster than it
+  downloads", and this one downloads 150 times faster than it changes.
+- What it did: asked for the file about two minutes after each listing, and logged "the file has
+  changed on the machine" each time. The worker had no stems when it was stopped after 700 s, and
+  `--once` gave up on `north` after 600 s. With twelve machines that list a file and then stall, in
+  place of the eight, `--once` also gave up on `north`, and ended with exit 1 and no stems. Beside
+  the eight, `--slots 9` collects it in under 2 s.
+
+**2. A large file that keeps changing holds up a small one on the same machine.**
+- Input: one machine, on an unbroken link of 2,000 bytes a second, lists `season.csv` (10,000 stems,
+  180 KB) and then `today.csv` (10 other stems, 200 bytes). Each gains a stem every 45 s. Run
+  `sync --interval 10s` or `sync --once`.
+- Right answer: `today.csv` is counted, though `season.csv` has to wait until it settles. README.md
+  says that "a file that keeps changing or failing doesn't hold up the machine's others".
+- What it did: spent a minute on `season.csv` at every visit, and then logged that both files had
+  changed. The worker had no stems after eight visits and 540 s. `--once` gave up after 323 s, with
+  exit 1 and no stems. Listed alone, `today.csv` is collected at once.
+
+**3. The message about lost periods leaves out the newest, if there are many.**
+- Input: back up `ledger/`, close 100 daily periods from `2027-01-01` to `2027-04-10`, put the backup
+  in place of `ledger/`, and run `totals`.
+- Right answer: exit 3, naming all 100. README.md says that it names the lost periods, and the office
+  needs them to allow for what was already paid.
+- What it did: exited with 3, but named only 83, ending in `2027-03-24, 2027..."`. The others are
+  only in `receipt-count.json`, which README.md then says to delete.
+
+### For the owner to decide
+Each of these was tried.
+
+- **`sync` starts from nothing if the data folder is gone,** as when it's been moved or `--data` is
+  mistyped. It makes a new one without a word, and exits with 0. The next `close` printed stems that
+  were already paid for, at their uncorrected volumes. README.md gives exit 3 for a missing folder,
+  but its first example needs `sync` to make one. Should a new folder have to be asked for?
+- **A backup that's taken beside a busy `sync` can have a gap.** One of 30 copies by `cp -a` lacked
+  a receipt but had a later one, though `cp` succeeded. Restored, it gives exit 3, and deleting the
+  count doesn't help with a gap. Should README.md say to run `totals` on each backup?
+- **A row of sums counts as a tree.** `Total,pine,1.0` under rows of 0.4 and 0.6 made 3 stems and
+  2 m³, with no warning. `correct` can take its volume to 0, but it still counts as a stem.
+- **Two machines may have the same address.** With `north` and `south` at one address, `--once`
+  exited with 0, and `close` gave all 600 stems to `south`. Nothing can move them to the right
+  contractor afterwards. Should the list be refused, as it is for a repeated name?
+- **A stray file can make `--once` give up on a good one.** Over a link where two fetches in three
+  fail, a file of 180 KB was collected in 81 s. With a `.DS_Store` listed too, the run counted five
+  visits "in which a file went wrong", and gave up after 19 s, while bytes were still coming.
+- **One bad entry in a listing keeps out all of that machine's files,** as with `"version": null`.
+  That's logged, and `--once` exits with 1. A bad name only keeps out its own file.
+- **`--slots` doesn't bound memory.** Thirty machines that each listed the same file of 132 MB, with
+  130,000 stems, took 3.5 GB with `--slots 1`. One machine took 0.3 GB.
+- **The `'` can also go inside a cell.** The stem `H1;-A` is printed as `H1;'-A`, which `correct`
+  refuses as unknown. README.md only tells of one before the cell.
+
+### Tried, and found right
+- A full or failing disk: 720 runs of `sync`, `correct` and `close`, with errors such as ENOSPC, EIO
+  and EMFILE injected by `strace` into one system call after another. None left the ledger damaged,
+  or reported a success that it hadn't saved, and running the command again always finished the job.
+- A disk that takes 50 ms to sync, with 40 machines: `correct` and `close` took 0.3 s, and a stop
+  8 s. The ledger's lock held by another program for 12 s. A closed or full standard error.
+- Connections that are kept alive, or closed without notice. Answers of 7 bytes, 1xx answers and
+  stray bytes after a body. A redirect, a page of HTML or `{}` is never taken for an empty listing.
+- Addresses with a path, a query or IPv6. An untrusted certificate, and one for another host, are
+  refused. Extreme values of `--timeout`, `--interval`, `--slots` and `--max-file-size`.
+- Upgrading under a running worker from before corrections, and from before periods, and README.md's
+  steps for going on without a corrected stem's receipt, or without any ledger.
+- Sizes: a listing of 40,000 files (212 s), 3,000 rejected files (all warned of), an identifier of
+  120 MiB, 40 million columns, and 4.8 GB of output from `stems`.
+
+Not tried: real power cuts, network file systems, proxies and slow name lookups.
