@@ -1,6 +1,6 @@
 import json
-import server/scenarios { run_command, write_file }
-import ./forest { sync_once, with_machines }
+import server/scenarios { CommandResult, run_command, write_file }
+import ./forest { files_in, sync_once, with_machines }
 
 with scenarios
 
@@ -62,5 +62,37 @@ test "whichever part of an address is wrong, the message names that part" (picks
       expect message.contains(part.words)
       expect message.contains("http or https") == (at == 0)
     }
+  })
+}
+
+const names: [Str] = ["north", "south", "west"]
+
+// Runs sync with a machine at each of these addresses.
+fn sync_with(urls: [Text]) -> CommandResult {
+  entries = List.filled_by(urls.size, at => {
+    json.object().put("name", names[at]).put("url", urls[at]).finish()
+  })
+
+  write_file("machines.json", json.object().raw_list("machines", entries).finish())
+  run_command(sync_once)
+}
+
+fn expect_clash(urls: [Text], first: Str, second: Str) {
+  run = sync_with(urls)
+  expect run.exit_code == 2 and run.stdout == "" and files_in("data").is_empty()
+  expect run.stderr.contains("{first} and {second} have the same address")
+  expect not run.stderr.contains("127.0.0.1") and not run.stderr.contains("cab")
+}
+
+test "two machines at one address are refused" {
+  with_machines(["north"], () => {
+    host = "127.0.0.1"
+    expect_clash(["http://{host}:8701", "http://{host}:8701"], "north", "south")
+    expect_clash(["https://{host}", "https://{host}:443/"], "north", "south")
+    expect_clash(
+      ["http://{host}:8701/cab", "http://{host}:8702/cab", "HTTP://{host}:8701/cab/"],
+      "north",
+      "west",
+    )
   })
 }
