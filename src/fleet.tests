@@ -1,8 +1,8 @@
 import json
-import server/scenarios { CommandResult, run_command, write_file }
-import ./forest { files_in, sync_once, with_machines }
+import server/scenarios { CommandResult, Peers, peer_address, run_command, write_file }
+import ./forest { Forest, files_in, list_rows, sheet_rows, sync_once, with_machines }
 
-with scenarios
+with scenarios, Peers = Forest {}
 
 // Returns what sync says as it refuses a machine with this address.
 fn refusal_of(url: Str) -> Text {
@@ -81,7 +81,9 @@ fn expect_clash(urls: [Text], first: Str, second: Str) {
   run = sync_with(urls)
   expect run.exit_code == 2 and run.stdout == "" and files_in("data").is_empty()
   expect run.stderr.contains("{first} and {second} have the same address")
-  expect not run.stderr.contains("127.0.0.1") and not run.stderr.contains("cab")
+  for part in ["127.0.0.1", "localhost", "7f00", "cab", "m=a"] {
+    expect not run.stderr.lower_ascii().contains(part)
+  }
 }
 
 test "two machines at one address are refused" {
@@ -94,5 +96,49 @@ test "two machines at one address are refused" {
       "north",
       "west",
     )
+  })
+}
+
+test "machines behind one host and port are told apart by their paths or queries" {
+  with_machines(["north"], () => {
+    list_rows("north", "a.csv", "H1-1,pine,0.4")
+    list_rows("south", "a.csv", "S1-1,birch,0.25")
+    start = peer_address("gateway") + each("/", "?m=")
+    expect sync_with(["{start}north", "{start}south"]).exit_code == 0
+    rows = sheet_rows("totals --by machine")
+    expect rows.has("north,,1,0.400") and rows.has("south,,1,0.250")
+  })
+}
+
+// Each row is one address, in all of its spellings. No two rows are the same address.
+const addresses: List<List<Text>> = [
+  ["http://localhost", "HTTP://LocalHost", "http://localhost:80/", "http://localhost:080"],
+  ["https://localhost", "Https://LOCALHOST:443", "https://localhost/"],
+  ["http://localhost:443", "http://localhost:443/"],
+  ["https://localhost:80", "HTTPS://localhost:80/"],
+  ["http://localhost/cab", "http://LOCALHOST:80/cab/"],
+  ["http://localhost/Cab", "http://localhost/Cab/"],
+  ["http://localhost/cab?m=a", "http://localhost:80/cab/?m=a"],
+  ["http://localhost/cab?m=A"],
+  ["http://localhost/cab?m=a/"],
+  ["http://localhost?m=a", "http://localhost/?m=a"],
+  ["http://127.0.0.1", "http://127.0.0.1:80"],
+  ["http://[::ffff:7f00:1]", "http://[::FFFF:7F00:1]:80/"],
+]
+
+test "two machines are refused just if they have one address, however it's spelled" {
+  set_time_limit(120s)
+  with_machines(["north"], () => {
+    row = each(0..addresses.size)
+    for north in addresses[row] {
+      for south in addresses[row] { expect_clash([north, south], "north", "south") }
+    }
+
+    // Nothing is listening, so a list that's accepted ends with 1.
+    for north in addresses[row] {
+      for south in addresses[..row].flat_map(spellings => spellings) {
+        expect sync_with([north, south]).exit_code == 1
+      }
+    }
   })
 }

@@ -35,9 +35,13 @@ pub fn version_of(contents: Str) -> Text { codec.hex(sha256.sha256(contents)) }
 
 pub Forest is Peers {
   fn respond(edit self, request: PeerRequest) -> FakeResponse {
+    // A gateway has several machines behind it, which it tells apart by a path or a query.
+    machine = request.query.get("m") else request.peer
     match request.route {
-      ["GET", "files"] => @listing(request.peer)
-      ["GET", "files", name] => @bytes(request, name)
+      ["GET", "files"] => @listing(machine)
+      ["GET", "files", name] => @bytes(request, machine, name)
+      ["GET", behind, "files"] => @listing(behind)
+      ["GET", behind, "files", name] => @bytes(request, behind, name)
       else => panic("the worker only reads")
     }
   }
@@ -75,10 +79,10 @@ fn Forest.listing(edit self, machine: Str) -> FakeResponse {
   FakeResponse { body: json.object().raw_list("files", entries).finish() }
 }
 
-fn Forest.bytes(edit self, request: PeerRequest, name: Text) -> FakeResponse {
+fn Forest.bytes(edit self, request: PeerRequest, machine: Text, name: Text) -> FakeResponse {
   if @broken_files.get(name) is some(status) { return FakeResponse { status } }
   if @fetches.size == @max_fetches { return FakeResponse { status: 0 } }
-  contents = @files.get((request.peer, name)) else return FakeResponse { status: 404 }
+  contents = @files.get((machine, name)) else return FakeResponse { status: 404 }
   version = version_of(contents)
   if request.header("if-match") != "\"{version}\"" { return FakeResponse { status: 412 } }
 
@@ -86,7 +90,7 @@ fn Forest.bytes(edit self, request: PeerRequest, name: Text) -> FakeResponse {
   offset = range.trim_prefix("bytes=").cut('-').0.to_int() else panic("a range has a start")
   expect offset < contents.size
   end = min(offset + @piece_size, contents.size)
-  @fetches.push(Fetch { machine: request.peer, file: name, version, offset, at: request.at })
+  @fetches.push(Fetch { machine, file: name, version, offset, at: request.at })
   var body = copy contents.bytes[offset..end]
   if @garbles { body[0] ^= 1 }
   FakeResponse {
