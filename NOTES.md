@@ -83,3 +83,4 @@ change, and they may have been paid. So `correct` refuses to change such a stem'
   system's hard limit on open files ends the worker.
 - The machines aren't sent any credentials, so an address with a user name or password is refused.
   The message for a wrong address names the machine and the part that's wrong, and never quotes it.
+  Nor does the one for a shared address, which names the first two machines that have one.

@@ -123,6 +123,11 @@ again.
 
 ## The machine's service
 
+Each machine needs an address of its own, or one would be paid for the other's trees. So a list with
+two at the same address is refused with exit 2. The case of the scheme and host, a default port and
+a path's last slash make no difference, but another port, path or query is another address. **Two
+names for one host aren't noticed,** as with `localhost` and `127.0.0.1`.
+
 - `GET /files` answers `{"files": [{"name": "monday.csv", "version": "…", "size": 52}]}`. A version
   is the SHA-256 of the file's contents, in lower-case hex.
 - `GET /files/NAME`, with `Range: bytes=FIRST-LAST` and `If-Match: "VERSION"`, answers 206 with

@@ -27,11 +27,37 @@ Config is Json
 
 // Has to be called inside `settings.load`.
 pub fn read(file: Path) -> List<Machine> {
-  settings.read_json<Config>(file).machines.map(entry => {
+  machines = settings.read_json<Config>(file).machines.map(entry => {
     url = usable_url(entry.url)
       else fail settings.invalid("--machines", "the url of {entry.name} {fault_of(entry.url)}")
     Machine { name: entry.name, url }
   })
+
+  // Whichever of two such machines fetched a file first would be paid for all of its stems.
+  var owners = Map<Text, Text>()
+  for machine in machines {
+    address = standard_spelling(machine.url)
+    if owners.get(address) is some(owner) {
+      fail settings.invalid(
+        "--machines",
+        "the machines {owner} and {machine.name} have the same address",
+      )
+    }
+
+    owners[address] = machine.name
+  }
+
+  machines
+}
+
+// The one way to write a usable address, for comparing it with others.
+fn standard_spelling(url: Str) -> Text {
+  parts = Url.raw_parts(url) else panic("a usable address can be split")
+  scheme = (parts.scheme else "").lower_ascii()
+  host = (parts.host else "").lower_ascii()
+  port_number = parts.port else if scheme == "https" { 443 } else { 80 }
+  path = parts.path.strip_suffix("/") else parts.path
+  "{scheme}://{host}:{port_number}{path}?{parts.query else ""}"
 }
 
 fn usable_url(address: Setting) -> Url? {
