@@ -11,12 +11,14 @@ from machine import Machine
 PROGRAM = os.environ["PROGRAM"]
 
 
-def start_machine(name, files, volume=0.125):
+def start_machine(name, files, volume=0.125, context=None):
     Path(name).mkdir()
     for file, ids in files.items():
         rows = "".join(f"{name}-{number},pine,{volume}\n" for number in ids)
         Path(name, file).write_text("stem,species,volume\n" + rows)
     machine = Machine(name, 0)
+    if context:
+        machine.socket = context.wrap_socket(machine.socket, server_side=True)
     threading.Thread(target=machine.serve_forever, daemon=True).start()
     return machine
 
