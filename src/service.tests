@@ -197,3 +197,29 @@ test "a listing may take ten minutes, or twenty timeouts if that's longer" {
   (listed, _) = exchange(steps, timeout, service => some(service.list_files()) catch _ { none })
   expect (listed is not none) == is_listed
 }
+
+test "any request waits for HTTPS to be set up for the timeout or 25 s, whichever is less"
+    with Tls = fake_net.FakeTls { hangs_per_1000: 1000 }, Http = client.new_pool(quiet: true) {
+  timeout = 1s * each(1, 5, 10, 11, 20, 24, 25, 26, 30, 300)
+  is_listing = each(true, false)
+  service = at("https://machine:443", timeout)
+  outcome = with_peers(
+    1h,
+    [test_peers.Server { port: 443 }],
+    [],
+    (_, _) => [],
+    () => {
+      began = Clock.monotonic()
+      if is_listing {
+        _ = service.list_files() catch _ { [] }
+      } else {
+        _ = service.fetch(ListedFile { name: "a.csv", version, size: 10 }, 0)
+      }
+
+      Clock.monotonic() - began
+    },
+  )
+
+  took = outcome.result else panic("the call never ended")
+  expect took >= min(timeout, 25s)
+}
