@@ -40,6 +40,11 @@ list of machines, and 3 if the data folder is full, damaged, missing or in use b
 rejected file is one that's left behind, so every `--once` run logs it and exits with 1 until the
 machine mends or deletes it.
 
+Setting up HTTPS gets `--timeout` or 25 s, whichever is less, so a link that needs longer can't
+connect. And HTTPS delivers bytes in blocks of up to 16 KB, so the link seems silent until a whole
+one has come. **Give a slow HTTPS link a `--timeout` of at least 17,000 divided by its bytes a
+second.** That's 34 s at 500 bytes a second and 57 s at 300, so `--timeout 2m` leaves room for both.
+
 `--once` has no deadline, so that a slow link gets through. A machine that trickles a file can hold
 a run for days, and its lock keeps out the next. To bound a run, send it SIGTERM, as this does after
 two hours. It saves what it has received, and exits with 1 if it wasn't done.
@@ -283,8 +288,8 @@ tested that a stop makes a fetch return what it has, and that it doesn't interru
 disk. If stopping takes over 30 s, the worker ends as if it had been killed.
 
 **A stalled machine doesn't stop the others (7).** This is only tested, as are timeouts, delays and
-slots. The tests have more stalled machines than slots, and answers and listings that never end, but
-none uses HTTPS. It's proved that nothing is fetched of a file whose listed size is over the limit.
+slots. The tests have more stalled machines than slots, answers and listings that never end, and slow
+HTTPS links. It's proved that nothing is fetched of a file whose listed size is over the limit.
 That the limit is `--max-file-size`, and that a `--once` run ends, are only tested.
 
 The compiler checks that only the functions that these proofs are about can add to the ledger,

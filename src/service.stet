@@ -54,8 +54,10 @@ pub type Service { api: web.Client, listing_time: Duration }
 
 // `stall_timeout` limits each silence and not the whole call, so a slow link still gets through.
 pub fn at(url: Url, stall_timeout: Duration) -> Service {
+  // Without this, a TLS handshake would get only 10 s. The client allows it 25 s at most.
+  network = web.Network { connect_timeout: stall_timeout }
   Service {
-    api: web.Client { site: web.site(url), timeout: stall_timeout },
+    api: web.Client { site: web.site(url), timeout: stall_timeout, network },
     listing_time: max_listing_time(stall_timeout),
   }
 }
