@@ -69,6 +69,21 @@ test "totals warns of a rejected file, and still succeeds" {
   })
 }
 
+test "a rejection that was saved without its good rows still opens" {
+  with_receipts(() => {
+    rejected = """
+      \{"machine":"north","file":"mon.csv",
+        "version":"dfb74baa64626c453cfe5396b1053e85b5d05d7c6a942055f08a691ba999675c","stems":[],
+        "rejection":"volume: must be from 0 to 10000, with at most 3 decimals, on line 2"\}
+      """
+    write_file("data/ledger/00000001.json", rejected)
+    write_file("data/ledger/00000002.json", monday)
+    write_file("data/receipt-count.json", `{"receipts":2}`)
+    expect run_command("totals --data data")
+      == CommandResult { stdout: "species,stems,volume\npine,1,0.412\n,1,0.412\n" }
+  })
+}
+
 test "a damaged ledger gives an error, and not totals that are too low" {
   with_receipts(() => {
     if each(true, false) {
