@@ -58,3 +58,81 @@ test "several rejections under one name give one warning, and their rows are kep
     expect is_kept("H1-5", "pine", "0.5")
   })
 }
+
+type Number = Int where 0 <= it < 8
+
+// What follows a stem's identifier in its row.
+table Row | rest: Str                   | is_good: Bool {
+  plain   | ",pine,0.5,\n"              | true
+  thicker | ",birch,2,\r\n"             | true
+  noted   | ",pine,0.5,\"a\nb,c,1,\"\n" | true
+  misread | ",pine,0.4125,\n"           | false
+  short   | ",pine\n"                   | false
+  garbled | ",pi\rne,0.5,\n"            | false
+}
+
+type Rows = List<(Number, Row)> where it.size <= 4
+data Version { is_north: Bool, is_first_file: Bool, rows: Rows, is_cut: Bool }
+type Versions = List<Version> where it.size <= 6
+
+fn Version.key(self) -> (Text, Text) {
+  (if @is_north { "north" } else { "south" }, if @is_first_file { "a.csv" } else { "b.csv" })
+}
+
+fn Version.contents(self) -> Text {
+  rows = @rows.map(((number, row)) => "H{number}{row.rest}").join("")
+  "stem,species,volume,note\n{rows}{if @is_cut { "H9,pine,0.5," } else { "" }}"
+}
+
+fn Version.is_rejected(self) -> Bool { @is_cut or @rows.any(((_, row)) => not row.is_good) }
+
+fn Version.good_rows(self) -> Rows { @rows.filter(((_, row)) => row.is_good) }
+
+// The plain model. It's given each version that was read, in order.
+fn expect_all_accounted_for(history: [Version]) {
+  accepted = history.filter(version => not version.is_rejected())
+  counted = Set.of(accepted.flat_map(version => version.rows.map(row => row.0)))
+  expect grand_total().starts_with("{counted.size},")
+
+  log = run_command("totals --data data").stderr
+  var lines = 0
+  for key in Set.of(history.map(version => version.key())) {
+    versions = history.filter(version => version.key() == key)
+    if versions[versions.size - 1].is_rejected() {
+      expect log.contains("\"{key.0}\": {key.1} isn't counted")
+      lines += 1
+    }
+
+    replaced = versions[..versions.size - 1].flat_map(version => version.good_rows())
+    missing = replaced.filter(row => not counted.has(row.0))
+    if missing.first() is some((earliest, _)) {
+      expect log.contains(
+        warning(key.0, key.1, Set.of(missing.map(row => row.0)).size, "H{earliest}")
+      )
+      lines += 1
+    }
+
+    for (number, row) in missing {
+      cells = row.rest.trim_end().split(',').list()
+      expect is_kept("H{number}", cells[1], cells[2])
+    }
+  }
+
+  expect log.lines().size == lines
+}
+
+test "whatever replaces a file, each stem in its good rows is counted, or kept and warned of" (
+  versions: Versions,
+) {
+  set_time_limit(120s)
+  with_machines(["north", "south"], () => {
+    var history = List<Version>()
+    for version in versions {
+      if Peers.files.get(version.key()) == version.contents() { continue }
+      Peers.files[version.key()] = version.contents()
+      history.push(version)
+      _ = run_command(sync_once)
+      expect_all_accounted_for(history)
+    }
+  })
+}
