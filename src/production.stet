@@ -56,6 +56,28 @@ fn read_stems(text: Str) -> List<Stem> {
   stems
 }
 
+// Returns the stems of the rows that `parse` would accept if each were alone under the header.
+// Unlike `csv.reader`, a line reader goes on after a stray CR or a byte that isn't UTF-8.
+pub fn good_rows(contents: [u8]) -> List<Stem> {
+  last_break = contents.find_last('\n') else return []
+  var reader = csv.line_reader(','), header: Columns? = none, stems = List<Stem>()
+  reader.max_row_bytes = contents.size
+  for line in contents[..last_break].split('\n') {
+    outcome = reader.add_line(concat([line, "\n"]))
+    if outcome is :need_input { continue }
+    if header is some(columns) {
+      if outcome is :row and (columns.read(reader.row) catch _ { none }) is some(stem) {
+        stems.push(stem)
+      }
+    } else {
+      if outcome is not :row { return [] }
+      header = Columns.new(reader.row) catch _ { return [] }
+    }
+  }
+
+  stems
+}
+
 // Where a stem's cells are in a row.
 type Columns { id: Size, species: Size, volume: Size, count: Size }
 

@@ -113,3 +113,56 @@ test "blank rows are skipped, but not one that has only a note" {
   expect parse("{header}\n,,\nH1-1,pine,1\n\n").size == 1
   expect parse("stem,species,volume,note\n,,,a note\n") fails Unreadable { .. }
 }
+
+// Rows of each kind, right and wrong, under the header "stem,species,note,volume".
+fn sample_rows() -> List<List<u8>> {
+  texts: [Str] = [
+    "H1,pine,,1\n",
+    " H2 ,björk,,0.5\r\n",
+    "\"H3\",pine,\"a\nH9,pine,,1\n\",2\n",
+    "H4,pine,\"a\rb \"\"c\"\"\",3\n",
+    "\u{feff}H5,pine,,1\n",
+    "\n",
+    ",,,\r\n",
+    "stem,species,note,volume\n",
+    "H6,pine,,0.4125\n",
+    "H6,pine,1\n",
+    "H6,pine,,1,\n",
+    ",pine,,1\n",
+    "H6,pi\rne,,1\n",
+    "H6,pine,,1\r\r\n",
+    "H6,pi\rne,\"a\nH9,pine,,1\n\",1\n",
+    "H6,\"pi\nne\",,1\n",
+  ]
+
+  texts.map(text => copy text.bytes)
+    + [concat(["H7,bj", [0xf6], "rk,,1\n"]), concat(["H8,pine,\"", [0xff], "\nH9,pine,,1\n\",1\n"])]
+}
+
+test "the good rows are just those that would be accepted alone, wherever the file is cut" (
+  picks: List<u8>,
+  has_mark: Bool,
+) {
+  start = "{if has_mark { "\u{feff}\r\n" } else { "" }}stem,species,note,volume\n"
+  samples = sample_rows()
+  var contents = copy start.bytes, stems = List<Stem>()
+  for pick in picks.first_items(8) {
+    row = samples[Int(pick) % samples.size]
+    for size in 0..row.size { expect good_rows(concat([contents, row[..size]])) == stems }
+
+    contents.extend(row)
+    stems += parse(concat([start, row])) catch _ { [] }
+    expect good_rows(contents) == stems
+  }
+}
+
+test "no row is good under a wrong header" {
+  start = each("", "stem,species\n", "stem,species,volume,stem\n", "stem,spe\rcies,volume\n")
+  expect good_rows("{start}H1-1,pine,1\n{header}H1-2,pine,1\n").is_empty()
+}
+
+test "a good row may be long, and may come before broken quoting" {
+  row = "H1-1,pine,1,\"{"x".repeat(2 << 20)}\"\n"
+  broken = each("H1-2,\"pine,1,\n", "H1-2,pi\"ne,1,\n", "H1-2,\"pi\"ne,1,\n")
+  expect good_rows("stem,species,volume,note\n{row}{broken}").map(stem => stem.id) == ["H1-1"]
+}
