@@ -30,10 +30,16 @@ change, and they may have been paid. So `correct` refuses to change such a stem'
 14. A correction changes one stem's volume and nothing else.
 15. A correction is wholly made or not at all, and is only printed once it's safely saved. No later
     file, restart, kill or power cut undoes it.
+16. A stem in a good row of a file that has been read is counted or warned of, within the limit that
+    README.md gives. Until it's counted, its row stays in the data folder. No stem counts from a
+    rejected file.
 
 ## Other rules
 - One wrong row rejects a whole file. It isn't fetched again until it changes, and until then
   `close` and every report warn that it isn't counted, whichever period they're about.
+- A rejected version is replaced once another version of that machine's file has been read, even
+  one that's rejected too. The file may then have both warnings. The earliest of its uncounted stems
+  is the first in the oldest version. `sync` and `correct` don't warn of them.
 - `--once` doesn't wait or retry for a rejected file. When it's done with a machine, even after a
   stop or giving up, it logs each rejected file in the last listing that it got, with the reason.
   Without `--once`, a rejection is only logged when it happens. It never makes `close` or a report

@@ -103,6 +103,23 @@ unknown period. If two `close` runs meet, one may exit with 3 and say that it cl
 If `close` is killed or fails, the period is wholly closed or not at all. Run it again **with the
 same name**, and it either closes the period or says that it's already closed.
 
+## Rejected files
+
+One wrong row rejects a whole file, and `close` and every report warn of it. If the machine then
+uses the name again, they go on warning for as long as any stem in a good row of a replaced version
+is uncounted:
+
+    "north": today.csv was rejected and replaced, leaving 2 of its stems uncounted, starting with H1-1
+
+A good row ends in a line break, and would be accepted alone under that file's header. Each one's
+identifier, species and volume are kept as `good_rows`, in the receipt of the first rejected version
+that had it. `grep -l '"H1-1"' tmp/data/ledger/*` finds that receipt. To count those stems, have the
+machine list them in a file of any name.
+
+**Only good rows are followed up.** So once a version is replaced, nothing warns of its wrong rows,
+of rows that aren't UTF-8, or of any row under a wrong header. Rows after broken quoting may be
+missed, and a rejection that was saved before receipts had `good_rows` leaves no such warning.
+
 ## Correcting a volume
 
 A stem's first reading stands, so a mended file doesn't put a misread volume right. If `H1-2` had
@@ -154,7 +171,7 @@ tabs around them. So a no-break space makes another identifier, which is counted
 | `files/MACHINE/NAME` | The latest readable version of each file |
 | `rejected/MACHINE/NAME` | The latest version that arrived whole but couldn't be read |
 | `partial/MACHINE/` | Downloads under way, each with a record of how much is safely saved, and a bookmark of whose turn is next |
-| `ledger/` | A receipt for each collected version, with its new stems, a `correction-NUMBER.json` for each correction, and a `period-NUMBER.json` for each closed period. Back this up |
+| `ledger/` | A receipt for each collected version, with its new stems or a rejected one's good rows, a `correction-NUMBER.json` for each correction, and a `period-NUMBER.json` for each closed period. Back this up |
 | `receipt-count.json` | How many receipts and corrections `ledger/` has to have, and which periods |
 
 If the ledger has lost a receipt, a correction or a closed period, as when an older backup is
@@ -182,6 +199,8 @@ restored with the ledger, so restore `ledger/` and leave the count.
 When you upgrade from a version that had no `correct`, restart the worker before the first `correct`
 or `close`. Older versions take this one's count for damage, so one that's still running exits with
 3, and one from before there were periods drops them and the corrections from the count.
+A version from before `good_rows` takes this one's receipts for damage, so upgrade the worker and
+the reports together.
 
 Every counted stem is kept in memory, at 150 to 250 MB for each million. A file of five million
 stems took 4 s and 1.7 GB to collect over loopback. While it's read, a file of very short rows can

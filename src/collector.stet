@@ -225,11 +225,15 @@ fn Collector.count(self, file: ListedFile, contents: [u8]) {
 
   // The ledger gets the stems that were read from these bytes, and no others.
   claim before production.parse(parsed) { parsed == contents }
+  claim before production.good_rows(parsed) { parsed == contents }
   claim before ledger.record(_, recorded) {
     if recorded.rejection is none {
       last production.parse(_) returned parsed and recorded.stems == parsed
     } else {
-      production.parse failed and recorded.stems.is_empty()
+      production.parse failed
+        and recorded.stems.is_empty()
+        and last production.good_rows(_) returned rows
+        and recorded.good_rows == rows
     }
   }
 
@@ -238,7 +242,8 @@ fn Collector.count(self, file: ListedFile, contents: [u8]) {
   receipt = Receipt { machine: @machine, file: file.name, version: file.version }
   stems = production.parse(contents) catch e {
     @save_copy("rejected", file, contents)
-    _ = ledger.record(@data, Receipt { ..receipt, rejection: e.reason })
+    good_rows = production.good_rows(contents)
+    _ = ledger.record(@data, Receipt { ..receipt, rejection: e.reason, good_rows })
     return Log.line("{@machine}: rejected {file.name}: {e.reason}")
   }
 

@@ -17,7 +17,8 @@ pub data Receipt {
   file: Text,
   version: Text,
   stems: List<Stem> = [],
-  rejection: Text? = none,  // why nothing could be counted from this version
+  rejection: Text? = none,     // why nothing could be counted from this version
+  good_rows: List<Stem> = [],  // a rejected version's, which are kept but not counted
 }
 
 pub Receipt is Json { is_saved = true }
@@ -48,7 +49,12 @@ fn count_of(ledger: Ledger) -> Count {
 }
 
 // The version of a file that was collected last.
-pub data Collected { version: Text, rejection: Text? }
+pub data Collected {
+  version: Text,
+  rejection: Text? = none,
+  good_rows: List<Stem> = [],      // those on its receipt
+  replaced_rows: List<Stem> = [],  // those on the file's earlier receipts, oldest first
+}
 
 // Where a receipt's stems came from. The tally keeps stems in the order counted, so they're the
 // ones from the end of the batch before this one, up to the position `end`.
@@ -82,6 +88,16 @@ pub port type Ledger {
         and collected.version == receipt.version
         and collected.rejection == receipt.rejection
     }
+  }
+
+  // A good row is never forgotten. It's among the replaced rows once its file has a later receipt.
+  claim every at, receipt in @receipts {
+    @files.get((receipt.machine, receipt.file)) is some(file)
+      and if is_replaced(@receipts, at) {
+        every row in receipt.good_rows { file.replaced_rows.has(row) }
+      } else {
+        file.good_rows == receipt.good_rows
+      }
   }
 
   // The batches share out the counted stems, with no gap or overlap.
@@ -137,6 +153,12 @@ pub spec fn grows_from(later: Ledger, earlier: Ledger) -> Bool {
         later.tally.counted.value_at(at) == earlier.tally.counted.value_at(at)
       }
     }
+}
+
+spec fn is_replaced(receipts: [Receipt], at: Int) -> Bool {
+  any later in at + 1..receipts.size {
+    receipts[later].machine == receipts[at].machine and receipts[later].file == receipts[at].file
+  }
 }
 
 spec fn latest_volume(made: [Correction], id: Text) -> StemVolume? {
@@ -206,6 +228,40 @@ internal fn Ledger.news(self, stems: [Stem]) -> News {
   @tally.news(stems)
 }
 
+// Returns the good rows that the receipt has to keep. A rejected file that keeps growing would
+// otherwise put all of its rows on each of its receipts.
+internal fn Ledger.rows_to_keep(self, receipt: Receipt) -> List<Stem> {
+  claim every row in receipt.good_rows {
+    result.has(row)
+      or @tally.counted.has(row.id)
+      or (@files.get((receipt.machine, receipt.file)) is some(file)
+        and (file.good_rows.has(row) or file.replaced_rows.has(row)))
+  }
+
+  uncounted = receipt.good_rows.filter(row => not @tally.counted.has(row.id))
+  if uncounted.is_empty() { return [] }
+  file = @files.get((receipt.machine, receipt.file)) else return uncounted
+  kept = Set.of(file.replaced_rows + file.good_rows)
+  uncounted.filter(row => not kept.has(row))
+}
+
+// The stems that this file's replaced versions had in good rows, and that aren't counted yet. Each
+// comes once, and the earliest is first.
+pub fn Ledger.left_uncounted(self, machine: Text, file: Text) -> List<Stem> {
+  claim every at, receipt in @receipts {
+    if receipt.machine == machine and receipt.file == file and is_replaced(@receipts, at) {
+      every row in receipt.good_rows {
+        @tally.counted.has(row.id) or result.any(stem => stem.id == row.id)
+      }
+    }
+  }
+
+  claim every stem in result { not @tally.counted.has(stem.id) }
+
+  collected = @files.get((machine, file)) else return []
+  @tally.news(collected.replaced_rows).stems
+}
+
 internal fn Ledger.next_number(self) -> Int {
   claim result == @receipts.size + 1
 
@@ -217,10 +273,10 @@ internal fn Ledger.apply(edit self, receipt: Receipt) {
   claim @has(receipt.machine, receipt.file, receipt.version)
 
   @tally.add(receipt.stems)
-  @files[(receipt.machine, receipt.file)] = Collected {
-    version: receipt.version,
-    rejection: receipt.rejection,
-  }
+  edit file = @files.get_or_insert((receipt.machine, receipt.file), Collected { version: "" })
+  file.version = receipt.version
+  file.rejection = receipt.rejection
+  file.replaced_rows.append(replace(edit file.good_rows, receipt.good_rows))
 
   @batches.push(Batch { machine: receipt.machine, file: receipt.file, end: @tally.counted.size })
   @receipts = proof_only(@receipts + [receipt])
@@ -424,7 +480,7 @@ fn in_turn<E>(data: Path, work: fn() fails E) {
   work()
 }
 
-// Saves the receipt, without the stems that earlier ones have, and then counts it.
+// Saves the receipt, without the stems and good rows that earlier ones have, and then counts it.
 pub fn record(data: Path, receipt: Receipt) -> News {
   // A stem is only taken as counted once its receipt is safely saved.
   claim before Books.apply(applied) {
@@ -438,7 +494,8 @@ pub fn record(data: Path, receipt: Receipt) -> News {
       and last Books.next_number returned next
       and number == next
       and last Books.news(_) returned news
-      and saved == Receipt { ..receipt, stems: news.stems }
+      and last Books.rows_to_keep(receipt) returned good_rows
+      and saved == Receipt { ..receipt, stems: news.stems, good_rows }
   }
 
   // It only returns once the receipt is saved and counted, and it does each of those once.
@@ -457,7 +514,7 @@ pub fn record(data: Path, receipt: Receipt) -> News {
 
   semaphore.with_permit(RecordingTurn, () => {
     news = Books.news(receipt.stems)
-    trimmed = Receipt { ..receipt, stems: news.stems }
+    trimmed = Receipt { ..receipt, stems: news.stems, good_rows: Books.rows_to_keep(receipt) }
     number = Books.next_number()
     save_receipt(data, number, trimmed)
     Books.apply(trimmed)

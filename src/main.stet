@@ -156,6 +156,12 @@ fn sync(data: Path, options: Sync) -> u8 {
 fn print_sheet(books: Ledger, sheet: Str) -> u8 {
   for (machine, name), file in books.files {
     if file.rejection is some(reason) { Log.line("{machine}: {name} isn't counted: {reason}") }
+
+    missing = books.left_uncounted(machine, name)
+    if missing.first() is some(earliest) {
+      loss: LogLine = "leaving {missing.size} of its stems uncounted, starting with {earliest.id}"
+      Log.line("{machine}: {name} was rejected and replaced, {loss}")
+    }
   }
 
   io.write_stdout(sheet)

@@ -1,5 +1,5 @@
 // A rejected file whose name is used again before its trees are counted.
-import server/scenarios { Peers, run_command }
+import server/scenarios { Peers, power_loss, run_command }
 import ./forest { Forest, files_in, grand_total, list_rows, sheet_rows, sync_once, with_machines }
 
 with scenarios, Peers = Forest {}
@@ -134,5 +134,33 @@ test "whatever replaces a file, each stem in its good rows is counted, or kept a
       _ = run_command(sync_once)
       expect_all_accounted_for(history)
     }
+  })
+}
+
+test "a rejected file that keeps growing has each row saved once, and none that's counted" {
+  with_machines(["north"], () => {
+    var rows = "H0,pine,1"
+    sync_rows("today.csv", rows, exit_code: 0)
+    for number in 1..=4 {
+      rows.add(" H{number},pine,1 wrong")
+      sync_rows("today.csv", rows, exit_code: 1)
+    }
+
+    receipts = files_in("data/ledger").values().map(bytes => bytes.utf8_lossy()).join("")
+    for number in 0..=4 { expect receipts.count("\"H{number}\"") == 1 }
+  })
+}
+
+test "no kill, power cut or failed save loses a rejection's rows, or the warning of them" {
+  set_time_limit(120s)
+  with_machines(["north"], () => {
+    sync_rows("today.csv", "H1-1,pine,0.4 wrong", exit_code: 1)
+    list_rows("north", "today.csv", "wrong H1-2,pine,0.5")
+    _ = simulate(() => run_command(sync_once))
+    expect run_command(sync_once).exit_code == 1
+    power_loss()
+
+    sync_rows("today.csv", "H1-3,pine,1", exit_code: 0)
+    expect_warnings(warning("north", "today.csv", 2, "H1-1"))
   })
 }
