@@ -17,6 +17,9 @@ pub type Change =
   | rolls       // It loses its oldest stem.
   | is_renamed  // Its name gains a +.
 
+// A file that gains a stem at regular times, whether or not anyone asks for it.
+pub data Felling { next: Moment, period: Duration }
+
 pub shared data Forest {
   files: Map<(Text, Text), Text> = Map(),  // by machine and name
   piece_size: Int = 1 << 20,  // the most bytes in one answer
@@ -24,6 +27,7 @@ pub shared data Forest {
   fetches_per_listing: Int? = none,  // Each listing puts `max_fetches` this far ahead.
   max_listings: Int? = none,  // After this many, the link drops each request for one.
   changes: Map<Text, Change> = Map(),  // by the file's first name
+  fellings: Map<(Text, Text), Felling> = Map(),  // by machine and name
   broken_files: Map<Text, Int> = Map(),  // the status that each gets, or 0 to drop the link
   listed_sizes: Map<Text, Int> = Map(),  // for files that only seem to be large
   garbles: Bool = false,  // The first byte of each answer is wrong.
@@ -35,6 +39,8 @@ pub fn version_of(contents: Str) -> Text { codec.hex(sha256.sha256(contents)) }
 
 pub Forest is Peers {
   fn respond(edit self, request: PeerRequest) -> FakeResponse {
+    @fell_trees(request.at)
+
     // A gateway has several machines behind it, which it tells apart by a path or a query.
     machine = request.query.get("m") else request.peer
     match request.route {
@@ -43,6 +49,15 @@ pub Forest is Peers {
       ["GET", behind, "files"] => @listing(behind)
       ["GET", behind, "files", name] => @bytes(request, behind, name)
       else => panic("the worker only reads")
+    }
+  }
+}
+
+fn Forest.fell_trees(edit self, now: Moment) {
+  for key, edit felling in @fellings {
+    while felling.next <= now {
+      @files[key].add("{key.0}-{key.1}-{@files[key].size},pine,0.5\n")
+      felling.next += felling.period
     }
   }
 }
