@@ -18,7 +18,11 @@ pub type Change =
   | is_renamed  // Its name gains a +.
 
 // A file that gains a stem at regular times, whether or not anyone asks for it.
-pub data Felling { next: Moment, period: Duration }
+pub data Felling {
+  next: Moment,
+  period: Duration,
+  rolls: Bool = false,  // It also loses its oldest stem.
+}
 
 pub shared data Forest {
   files: Map<(Text, Text), Text> = Map(),  // by machine and name
@@ -56,7 +60,9 @@ pub Forest is Peers {
 fn Forest.fell_trees(edit self, now: Moment) {
   for key, edit felling in @fellings {
     while felling.next <= now {
-      @files[key].add("{key.0}-{key.1}-{@files[key].size},pine,0.5\n")
+      edit contents = @files[key]
+      contents.add("T{(felling.next.seconds() % 10_000_000).zero_pad(7)},pine,0.5\n")
+      if felling.rolls { contents = contents.replace("{contents.lines()[1]}\n", "") }
       felling.next += felling.period
     }
   }
