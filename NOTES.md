@@ -33,6 +33,9 @@ change, and they may have been paid. So `correct` refuses to change such a stem'
 16. A stem in a good row of a file that has been read is counted or warned of, within the limit that
     README.md gives. Until it's counted, its row stays in the data folder. No stem counts from a
     rejected file.
+17. A file that downloads much faster than it changes is collected, however long it waits for its
+    turn. No more machines download at once than `--slots`, and changing files can't keep `--once`
+    from ending.
 
 ## Other rules
 - One wrong row rejects a whole file. It isn't fetched again until it changes, and until then
@@ -62,6 +65,13 @@ change, and they may have been paid. So `correct` refuses to change such a stem'
 - A machine holds a slot for one request, of at most 1 MiB or a minute plus twice `--timeout`, and
   then goes to the back of the line. So stalled machines slow the others down, but can't stop them.
   A kill or a power cut loses at most that request's bytes.
+- A file catches up, once in a visit, if it changed after more waiting than listing and downloading.
+  Its machine keeps the slot and is listed again, which may take a minute longer than last time. It
+  then makes requests for that name's new version for a minute, or for longer while it's on pace to
+  finish in half the time that it had waited. If the file changes meanwhile, it gets one more such
+  try. A listing that fails then counts as a broken link.
+- Such a listing is then the machine's last, so `--once` needs all of its files. It may therefore give
+  up on a machine that has several growing files and long waits, though each was counted as it grew.
 - Delays double from 2 s to 5 min, less a random part of up to half. After a broken link they start
   over if new bytes came. If only a file failed, the wait is never longer than `--interval`.
 - `--once` gives up on a machine after five broken links with no new bytes between them, five

@@ -45,6 +45,10 @@ connect. And HTTPS delivers bytes in blocks of up to 16 KB, so the link seems si
 one has come. **Give a slow HTTPS link a `--timeout` of at least 17,000 divided by its bytes a
 second.** That's 34 s at 500 bytes a second and 57 s at 300, so `--timeout 2m` leaves room for both.
 
+Machines take turns at the slots. If a file changes while it waits, for a slot or for its machine's
+other files, the worker asks for its latest version as soon as its turn comes. A file that changes
+faster than it downloads has to wait until it settles.
+
 `--once` has no deadline, so that a slow link gets through. A machine that trickles a file can hold
 a run for days, and its lock keeps out the next. To bound a run, send it SIGTERM, as this does after
 two hours. It saves what it has received, and exits with 1 if it wasn't done.

@@ -9,12 +9,24 @@ import ./partial
 import ./production
 import ./service { ListedFile, Problem, Service, is_version_of }
 import ./tally { News, Total }
+import ./turns
 
-// A machine holds a slot for one request, and then goes to the back of the line. Listings need
-// none, so a machine that's out of reach never takes one.
+// A machine holds a slot for one request, unless it's catching up with a file, and then goes to the
+// back of the line. A visit's first listing needs none, so a machine that's out of reach never
+// takes one.
 pub shared port DownloadSlots = semaphore.Semaphore
 
 pub type Collector { data: Path, pub readonly machine: Text, service: Service, max_file_size: Size }
+
+// A machine's latest listing.
+pub type Listing {
+  pub readonly files: List<ListedFile> = [],
+  wanted: Map<Text, ListedFile> = Map(),  // by name, those that had no receipt
+  arrived: MonotonicTime = MonotonicTime.distant_past(),
+  took: Duration = 0s,
+}
+
+pub fn Listing.new() -> Listing { Listing {} }
 
 // How one attempt to collect all of a machine's files went.
 pub data Visit {
@@ -48,43 +60,29 @@ fn Collector.partial_folder(self) -> Path { "{@data}/partial/{@machine}" }
 
 // Trouble with the machine is logged and returned. It only fails for trouble at the office,
 // or a stop. A stop ends the waits for the network, but never work on the disk.
-// If the machine can be listed, that replaces `listed`, however the visit ends.
-pub fn Collector.visit(self, edit listed: List<ListedFile>) -> Visit {
-  // A visit is only called complete if each listed file had a receipt already, or got one.
+// Each time that the machine is listed, that replaces `listing`, however the visit ends.
+pub fn Collector.visit(self, edit listing: Listing) -> Visit {
+  // A visit is only called complete if each file in its last listing has a receipt.
   claim if succeeds and result.is_complete() {
-    last Service.list_files(_) returned files and listed == files and every file in files {
-      Books.has(@machine, file.name, file.version) returned true
-        or Collector.collect(_, file, _) returned _
-    }
+    last Service.list_files(_, _) returned files
+      and listing.files == files
+      and every file in files { Books.has(@machine, file.name, file.version) returned true }
   }
 
-  // No partial copy of a file that's still wanted is cleared away.
-  claim before partial.keep_only(_, kept) {
-    any Collector.uncollected(_, _) returned wanted {
-      every file in wanted { kept.has(file.version) }
-    }
-  }
-
-  listed = @service.list_files() catch problem {
+  if not @list(edit listing, forever) {
     if is_stopping() { fail Stopped {} }
-    Log.line("{@machine}: can't list its files: {problem}")
     return Visit { has_failed_machine: true }
   }
 
-  wanted = @uncollected(listed)
-  queue = tasks.uncanceled(forever, () => {
-    io.make_folders(@partial_folder())
-    partial.keep_only(@partial_folder(), Set.of(wanted.map(file => "{file.version}")))
-    bookmark.load(@partial_folder()).queue(wanted)
-  })
-
+  wanted = listing.wanted.values()
+  var queue = tasks.uncanceled(forever, () => bookmark.load(@partial_folder()).queue(wanted))
   var visit = Visit { wanted: Set.of(wanted) }
-  for at, file in queue {
-    invariant visit.has_failed_file
-      or every done in queue[..at] { Collector.collect(_, done, _) returned _ }
-
-    @collect(file, edit visit) catch Problem(problem) {
+  for at in 0..queue.size {
+    // An earlier file may have had the machine listed again.
+    var file = copy (listing.wanted.get(queue[at].name) else continue)
+    @collect(edit file, edit listing, edit visit) catch Problem(problem) {
       if problem is :link(_) {
+        queue[at] = file
         place = Bookmark.new(queue, at, got_bytes: visit.advanced.has(file))
         tasks.uncanceled(forever, () => place.save(@partial_folder()))
       }
@@ -96,7 +94,41 @@ pub fn Collector.visit(self, edit listed: List<ListedFile>) -> Visit {
     }
   }
 
-  visit
+  // A later listing may have left out a file that failed, or have news of one that's had its turn.
+  Visit { ..visit, has_failed_file: not @uncollected(listing.files).is_empty() }
+}
+
+// Replaces the listing, and throws away the partial copies that it doesn't call for. Returns false
+// if the machine can't be listed.
+fn Collector.list(self, edit listing: Listing, time_limit: Duration) -> Bool {
+  // No partial copy of a file that's still wanted is cleared away.
+  claim before partial.keep_only(_, kept) {
+    any Collector.uncollected(_, _) returned wanted {
+      every file in wanted { kept.has(file.version) }
+    }
+  }
+
+  began = Clock.monotonic()
+  files = @service.list_files(time_limit) catch problem {
+    if not is_stopping() { Log.line("{@machine}: can't list its files: {problem}") }
+    return false
+  }
+
+  wanted = @uncollected(files)
+  tasks.uncanceled(forever, () => {
+    io.make_folders(@partial_folder())
+    partial.keep_only(@partial_folder(), Set.of(wanted.map(file => "{file.version}")))
+  })
+
+  arrived = Clock.monotonic()
+  listing = Listing {
+    files,
+    wanted: Map.of(wanted, file => (file.name, file)),
+    arrived,
+    took: arrived - began,
+  }
+
+  true
 }
 
 // Logs each of these files that was rejected. Returns true only if all of them were counted.
@@ -125,10 +157,40 @@ fn Collector.uncollected(self, listed: [ListedFile]) -> List<ListedFile> {
   listed.filter(file => not Books.has(@machine, file.name, file.version))
 }
 
-fn Collector.collect(self, file: ListedFile, edit visit: Visit) {
+// If it catches up with a newer version, that replaces `file`.
+fn Collector.collect(self, edit file: ListedFile, edit listing: Listing, edit visit: Visit) {
   // It only returns once the file has a receipt.
   claim if succeeds { Collector.count(_, file, _) returned _ }
 
+  // A file that keeps changing can't keep the visit from ending.
+  claim Collector.catch_up.calls.size <= 1
+
+  var download = @begin(file), fetching = 0s, has_caught_up = false
+  while download.confirmed < file.size {
+    semaphore.with_permit(DownloadSlots, () => {
+      began = Clock.monotonic()
+      @fetch_piece(file, edit download, edit visit) catch Problem(:changed) {
+        waited = began - listing.arrived - fetching
+        if has_caught_up or not turns.may_catch_up(waited, busy: listing.took + fetching) {
+          fail Problem.changed
+        }
+
+        // If the link breaks, the change still has to count toward giving up.
+        visit.has_failed_file = true
+        has_caught_up = true
+        download = @catch_up(edit file, edit listing, edit visit, waited)
+      }
+
+      fetching += Clock.monotonic() - began
+    }) catch tasks.CancelReason(_) {
+      fail cut_by_stop
+    }
+  }
+
+  tasks.uncanceled(forever, () => @finish(file, download))
+}
+
+fn Collector.begin(self, file: ListedFile) -> partial.Partial {
   // No file is begun after a stop, even one that needs no request.
   claim before partial.open(_, _) { last is_stopping returned false }
 
@@ -136,10 +198,45 @@ fn Collector.collect(self, file: ListedFile, edit visit: Visit) {
   if not fleet.is_name(file.name) { fail Problem.bad_answer("that can't be a file's name") }
   if file.size > @max_file_size { fail Problem.too_large(file.size) }
 
-  var download = tasks.uncanceled(forever, () => partial.open(@partial_folder(), file.version))
-  while download.confirmed < file.size { @fetch_piece(file, edit download, edit visit) }
+  tasks.uncanceled(forever, () => partial.open(@partial_folder(), file.version))
+}
 
-  tasks.uncanceled(forever, () => @finish(file, download))
+// Fetches the latest version of a file that changed as it waited, for as long as its turn lasts.
+// The caller holds a slot throughout, or the file could change again while it stood in line.
+fn Collector.catch_up(
+  self,
+  edit file: ListedFile,
+  edit listing: Listing,
+  edit visit: Visit,
+  waited: Duration,
+) -> partial.Partial {
+  claim Collector.begin_latest.calls.size <= 2
+
+  var download = @begin_latest(edit file, edit listing), has_restarted = false
+  while download.confirmed < file.size {
+    held = Clock.monotonic() - listing.arrived
+    if not turns.keeps_slot(held, waited, download.confirmed, file.size) { break }
+    @fetch_piece(file, edit download, edit visit) catch Problem(:changed) {
+      // Each turn may happen to come just before a change. Just after one, the file has longest.
+      if has_restarted { fail Problem.changed }
+      has_restarted = true
+      download = @begin_latest(edit file, edit listing)
+    }
+  }
+
+  download
+}
+
+fn Collector.begin_latest(self, edit file: ListedFile, edit listing: Listing) -> partial.Partial {
+  // Others may be waiting for the slot, so this listing doesn't get as long as a first one.
+  time_limit = listing.took + turns.shortest_turn
+  if not @list(edit listing, time_limit) { fail Problem.link("it couldn't be listed again") }
+
+  latest = listing.wanted.get(file.name) else fail Problem.changed
+  if latest == file { fail Problem.changed }  // It would only be refused again.
+
+  file = copy latest
+  @begin(file)
 }
 
 fn Collector.fetch_piece(
@@ -172,13 +269,7 @@ fn Collector.fetch_piece(
   // Trouble with the machine only ends a download that still lacks bytes.
   claim if fails Problem(_) { download.confirmed < file.size }
 
-  piece = semaphore.with_permit(
-    DownloadSlots,
-    () => @service.fetch(file, download.confirmed),
-  ) catch _ {
-    fail cut_by_stop
-  }
-
+  piece = @service.fetch(file, download.confirmed)
   if not piece.bytes.is_empty() {
     tasks.uncanceled(forever, () => download.append(piece.bytes))
     visit.advanced.add(file)

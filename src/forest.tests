@@ -105,7 +105,9 @@ fn Forest.bytes(edit self, request: PeerRequest, machine: Text, name: Text) -> F
   if @fetches.size == @max_fetches { return FakeResponse { status: 0 } }
   contents = @files.get((machine, name)) else return FakeResponse { status: 404 }
   version = version_of(contents)
-  if request.header("if-match") != "\"{version}\"" { return FakeResponse { status: 412 } }
+
+  // With a body, a slow link would drag this out for as long as the file.
+  if request.header("if-match") != "\"{version}\"" { return FakeResponse { status: 412, body: "" } }
 
   range = request.header("range") else panic("a fetch has a range")
   offset = range.trim_prefix("bytes=").cut('-').0.to_int() else panic("a range has a start")

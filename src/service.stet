@@ -62,26 +62,26 @@ pub fn at(url: Url, stall_timeout: Duration) -> Service {
   }
 }
 
-pub fn Service.list_files(self) -> List<ListedFile> fails Problem {
+pub fn Service.list_files(self, time_limit: Duration = forever) -> List<ListedFile> fails Problem {
   // It returns just the entries that the machine's answer has, as they are there.
   claim if succeeds {
-    last Service.read_listing(_) returned body and any listing: Listing {
+    last Service.read_listing(_, _) returned body and any listing: Listing {
       json.means(json.unmarked(body), listing) and result == listing.files
     }
   }
 
-  body = @read_listing()
+  body = @read_listing(min(time_limit, @listing_time))
   listing = json.decode<Listing>(body) catch e { fail Problem.bad_answer("{e}") }
   listing.files
 }
 
-fn Service.read_listing(self) -> List<u8> fails Problem {
+fn Service.read_listing(self, time_limit: Duration) -> List<u8> fails Problem {
   // It reads the answer to its end.
   claim if succeeds { last web.Call.next returned false }
 
   var body = List<u8>(), chunk = List<u8>()
   {
-    var call = @api.open("/files", web.Request {}, time_limit: @listing_time)
+    var call = @api.open("/files", web.Request {}, time_limit)
     while call.next(edit chunk) { body.extend(chunk) }
   } catch result {
     fail problem_of(result)

@@ -1,9 +1,9 @@
 // A file that keeps growing while it waits for its turn.
 import server/scenarios {
-  Behavior, PeerResponse, Peers, becomes_true, read_file, set_peer, set_peer_behavior,
+  Behavior, HostProcess, PeerResponse, Peers, becomes_true, read_file, set_peer, set_peer_behavior,
   start_command, wait,
 }
-import ./forest { Felling, Forest, pines, sync_forever, sync_once, with_machines }
+import ./forest { Felling, Forest, grand_total, pines, sync_forever, sync_once, with_machines }
 
 with scenarios, Peers = Forest {}
 
@@ -77,7 +77,7 @@ table Link | answer_time: Duration {
   slow     | 25s
 }
 
-// Each answer has 40 bytes, so a slow rival needs over an hour of turns.
+// Each answer has 40 bytes, so a slow rival needs over 200 turns.
 fn set_up_rivals(rivals: [Rival]) {
   Peers.piece_size = 40
   for at, name in others(rivals.size) {
@@ -121,7 +121,10 @@ fn expect_collected(
     grow("north", "today.csv", link.answer_time * (answers + 1) * 10, rolls: true)
 
     worker = start_command("{if is_once { sync_once } else { sync_forever }} --slots {slots}")
-    deadline = Clock.now() + 3h
+
+    // Two visits need at most 30 turns. A machine's turn has at most nine answers, if it's catching
+    // up with a file that it can't finish.
+    deadline = Clock.now() + 25s * 9 * (rivals.size + 1) * 30
     while not is_collected("today.csv") {
       expect Clock.now() < deadline
       wait(1m)
@@ -150,4 +153,129 @@ test "so is one that takes many answers, or several minutes, behind a long line"
   set_time_limit(120s)
   rivals = List.filled(each(4, 12), Rival.slow_and_felling)
   expect_collected(rivals, slots: 1, neighbors: [], each(Link.all), answers: 9, is_once: true)
+}
+
+test "so is one whose turns keep coming just before a change" {
+  set_time_limit(120s)
+  rivals: [Rival] = [:slow, :stalled, :stalled, :slow]
+  neighbors = List.filled(2, Neighbor.long_and_felling)
+  expect_collected(rivals, slots: 1, neighbors, link: :fast, answers: 3, is_once: true)
+}
+
+type Seconds = Int where 1 <= it <= 200
+type Periods = List<Seconds> where 1 <= it.size <= 3
+
+test "however often the files change as they wait, a single run ends" (
+  machines: Few,
+  periods: Periods,
+  link: Link,
+  fetches_per_listing: Few?,
+) {
+  set_time_limit(120s)
+  with_north_and(others(machines - 1), () => {
+    Peers.piece_size = 40
+    Peers.fetches_per_listing = fetches_per_listing
+    for machine in others(machines - 1) + ["north"] {
+      set_peer(machine, :slow(link.answer_time))
+      for at, seconds in periods {
+        put_file(machine, "{at}.csv", 3)
+        grow(machine, "{at}.csv", 1s * seconds, rolls: true)
+      }
+    }
+
+    expect start_command("{sync_once} --slots 1").wait_for_exit(3h) is some(0 | 1)
+  })
+}
+
+// North's first file is counted at once, and its second takes 20 s. Halfway through that, `change`
+// is called, so the worker finds out when it asks for today.csv.
+fn sync_with_change(change: fn()) -> HostProcess {
+  for name in ["early.csv", "long.csv", "today.csv"] { put_file("north", name, 1) }
+  set_peer_behavior("north", Behavior { path: "/files/long.csv", delay: 20s })
+  worker = start_command("{sync_once} --slots 1")
+  wait(10s)
+  put_file("north", "today.csv", 2)
+  change()
+  worker
+}
+
+test "a run only succeeds once it has all that it saw when it listed a machine again" {
+  with_machines(["north"], () => {
+    name = each("early.csv", "new.csv")
+    is_readable = each(true, false)
+    worker = sync_with_change(() => {
+      Peers.files[("north", name)] = if is_readable { pines("N1") } else { "wrong" }
+    })
+
+    expect worker.wait_for_exit(1m) == if is_readable { 0 } else { 1 }
+    expect grand_total() == if is_readable { "5,2.500" } else { "4,2.000" }
+  })
+}
+
+test "a file that has gone, or grown too large, isn't fetched after all" {
+  with_machines(["north"], () => {
+    is_gone = each(true, false)
+    worker = sync_with_change(() => {
+      if is_gone {
+        _ = Peers.files.swap_remove(("north", "today.csv"))
+      } else {
+        Peers.listed_sizes["today.csv"] = 1 << 40
+      }
+    })
+
+    expect worker.wait_for_exit(2m) == if is_gone { 0 } else { 1 }
+    expect grand_total() == "2,1.000" and Peers.fetches.size == 2
+  })
+}
+
+test "a download that caught up is resumed after a stop" {
+  with_machines(["north"], () => {
+    worker = sync_with_change(() => {
+      Peers.piece_size = 40
+      Peers.max_fetches = 3
+    })
+
+    expect becomes_true(1m, () => Peers.fetches.size == 3)
+    worker.signal(:term)
+    expect worker.wait_for_exit(1s) == 1
+
+    Peers.max_fetches = none
+    put_file("north", "new.csv", 1)
+    expect start_command(sync_once).wait_for_exit(1m) == 0 and grand_total() == "5,2.500"
+    expect Peers.fetches[3].file == "today.csv" and Peers.fetches[3].offset == 40
+  })
+}
+
+test "a machine that's slow to catch up soon gives up its slot" {
+  with_machines(["north", "south"], () => {
+    Peers.piece_size = 1000
+    put_file("north", "today.csv", 1)
+    put_file("south", "a.csv", 60)
+    set_peer("north", :slow(1s))
+    set_peer_behavior("south", Behavior { path: "/files/a.csv", delay: 20s })
+    worker = start_command("{sync_forever} --slots 1 --timeout 1h")
+
+    // North's turn comes between south's two. By then it has far more to send, or can't be listed.
+    wait(10s)
+    put_file("north", "today.csv", 10_000)
+    wait(10500ms)
+    set_peer("north", each<PeerResponse>(:slow(10s), :stall))
+    expect becomes_true(100s, () => read_file("data/files/south/a.csv") is not none)
+    worker.signal(:kill)
+  })
+}
+
+test "a machine whose many files can't be found isn't listed again for each" {
+  with_machines(["north"], () => {
+    for number in 0..100 {
+      put_file("north", "{number}.csv", 1)
+      Peers.broken_files["{number}.csv"] = 404
+    }
+
+    set_peer("north", :slow(100ms))
+    expect start_command(sync_once).wait_for_exit(1h) == 1
+
+    // Each of five visits has a first listing, and then at most one for every two files.
+    expect Peers.listings <= 5 * (1 + 100 / 2)
+  })
 }

@@ -4,10 +4,10 @@ import io
 import semaphore
 import sockets
 import tasks
-import ./collector { Collector, DownloadSlots, Stopped }
+import ./collector { Collector, DownloadSlots, Listing, Stopped }
 import ./ledger { Books, RecordingTurn }
 import ./retries { Retries }
-import ./service { ListedFile, Service }
+import ./service { Service }
 
 pub type Schedule = once | polling(interval: Duration)
 
@@ -47,26 +47,26 @@ fn tend(collector: Collector, schedule: Schedule) -> Bool {
 
   // It only reports success if each file in the machine's last listing has been read and counted.
   claim if succeeds and result {
-    last Service.list_files(_) returned listed and every file in listed {
+    last Service.list_files(_, _) returned listed and every file in listed {
       Books.outcome(collector.machine, file.name, file.version) returned :counted
     }
   }
 
-  var listed = List<ListedFile>()
-  is_collected = keep_visiting(collector, schedule, edit listed)
+  var listing = Listing.new()
+  is_collected = keep_visiting(collector, schedule, edit listing)
   if schedule is :polling(_) { return false }
 
   // The rejected files are reported even if the run was stopped, or gave up on the machine.
-  is_counted = collector.report_rejected(listed)
+  is_counted = collector.report_rejected(listing.files)
   is_collected and is_counted
 }
 
 // Returns true once each listed file has a receipt, in a run that's meant to end then. However it
-// ends, `listed` is the machine's last listing.
-fn keep_visiting(collector: Collector, schedule: Schedule, edit listed: List<ListedFile>) -> Bool {
+// ends, `listing` is the machine's last one.
+fn keep_visiting(collector: Collector, schedule: Schedule, edit listing: Listing) -> Bool {
   var retries = Retries.new()
   loop {
-    visit = collector.visit(edit listed) catch Stopped(_) { return false }
+    visit = collector.visit(edit listing) catch Stopped(_) { return false }
     retries.note(visit)
     retry_delay = backoff.with_jitter(retries.delay(), Random.below(1_000_000))
     pause = match schedule {
