@@ -78,6 +78,8 @@ pub fn Collector.visit(self, edit listing: Listing) -> Visit {
   var queue = tasks.uncanceled(forever, () => bookmark.load(@partial_folder()).queue(wanted))
   var visit = Visit { wanted: Set.of(wanted) }
   for at in 0..queue.size {
+    invariant last Service.list_files(_, _) returned files and listing.files == files
+
     // An earlier file may have had the machine listed again.
     var file = copy (listing.wanted.get(queue[at].name) else continue)
     @collect(edit file, edit listing, edit visit) catch Problem(problem) {
@@ -101,6 +103,10 @@ pub fn Collector.visit(self, edit listing: Listing) -> Visit {
 // Replaces the listing, and throws away the partial copies that it doesn't call for. Returns false
 // if the machine can't be listed.
 fn Collector.list(self, edit listing: Listing, time_limit: Duration) -> Bool {
+  claim if succeeds and result {
+    last Service.list_files(_, _) returned files and listing.files == files
+  }
+
   // No partial copy of a file that's still wanted is cleared away.
   claim before partial.keep_only(_, kept) {
     any Collector.uncollected(_, _) returned wanted {
@@ -162,11 +168,22 @@ fn Collector.collect(self, edit file: ListedFile, edit listing: Listing, edit vi
   // It only returns once the file has a receipt.
   claim if succeeds { Collector.count(_, file, _) returned _ }
 
+  // Unless the link broke, the listing is still the machine's last.
+  claim if succeeds or (fails Problem(problem) and problem is not :link(_)) {
+    (Service.list_files never called and listing.files == old listing.files)
+      or (last Service.list_files(_, _) returned files and listing.files == files)
+  }
+
   // A file that keeps changing can't keep the visit from ending.
   claim Collector.catch_up.calls.size <= 1
 
   var download = @begin(file), fetching = 0s, has_caught_up = false
   while download.confirmed < file.size {
+    invariant download.version == file.version and file.size <= @max_file_size
+    invariant Collector.catch_up.calls.size == if has_caught_up { 1 } else { 0 }
+    invariant (Service.list_files never called and listing.files == old listing.files)
+      or (last Service.list_files(_, _) returned files and listing.files == files)
+
     semaphore.with_permit(DownloadSlots, () => {
       began = Clock.monotonic()
       @fetch_piece(file, edit download, edit visit) catch Problem(:changed) {
@@ -191,6 +208,10 @@ fn Collector.collect(self, edit file: ListedFile, edit listing: Listing, edit vi
 }
 
 fn Collector.begin(self, file: ListedFile) -> partial.Partial {
+  claim if succeeds {
+    result.version == file.version and file.size <= @max_file_size
+  }
+
   // No file is begun after a stop, even one that needs no request.
   claim before partial.open(_, _) { last is_stopping returned false }
 
@@ -210,10 +231,22 @@ fn Collector.catch_up(
   edit visit: Visit,
   waited: Duration,
 ) -> partial.Partial {
+  claim if succeeds {
+    result.version == file.version and file.size <= @max_file_size
+  }
+
+  claim if succeeds or (fails Problem(problem) and problem is not :link(_)) {
+    last Service.list_files(_, _) returned files and listing.files == files
+  }
+
   claim Collector.begin_latest.calls.size <= 2
 
   var download = @begin_latest(edit file, edit listing), has_restarted = false
   while download.confirmed < file.size {
+    invariant download.version == file.version and file.size <= @max_file_size
+    invariant Collector.begin_latest.calls.size == if has_restarted { 2 } else { 1 }
+    invariant last Service.list_files(_, _) returned files and listing.files == files
+
     held = Clock.monotonic() - listing.arrived
     if not turns.keeps_slot(held, waited, download.confirmed, file.size) { break }
     @fetch_piece(file, edit download, edit visit) catch Problem(:changed) {
@@ -228,6 +261,10 @@ fn Collector.catch_up(
 }
 
 fn Collector.begin_latest(self, edit file: ListedFile, edit listing: Listing) -> partial.Partial {
+  claim if succeeds {
+    result.version == file.version and file.size <= @max_file_size
+  }
+
   // Others may be waiting for the slot, so this listing doesn't get as long as a first one.
   time_limit = listing.took + turns.shortest_turn
   if not @list(edit listing, time_limit) { fail Problem.link("it couldn't be listed again") }
