@@ -84,6 +84,20 @@ def test_the_largest_file():
     assert rows == [f"L{number},pine,0.125,largest,a.csv,jan" for number in range(2**20 - 1)]
 
 
+def test_the_largest_rejected_file():
+    machine = start_machine("rejected", {})
+    lines = ["stem,species,volume,note"] + [f"R{number},pine,0.125," for number in range(2**20 - 2)]
+    Path("rejected/a.csv").write_text("".join(f"{line:x<127}\n" for line in lines + ["wrong"]))
+    command = sync_command("rejected-data", [machine]) + ["--once"]
+    assert subprocess.run(command, stderr=subprocess.DEVNULL, timeout=120).returncode == 1
+
+    Path("rejected/a.csv").write_text("stem,species,volume\nR0,pine,0.125\n")
+    run(command)
+    report = [PROGRAM, "totals", "--data", "rejected-data"]
+    log = subprocess.run(report, capture_output=True, text=True, timeout=120, check=True).stderr
+    assert log.endswith("leaving 1048573 of its stems uncounted, starting with R1\n"), log
+
+
 def test_a_long_header_is_read_only_once():
     machine = start_machine("padded", {})
     rows = "".join(f"P{number},pine,0.125,\n" for number in range(100_000))
@@ -101,4 +115,5 @@ test_a_stop_during_a_stall()
 test_a_million_stems_with_a_kill_midway()
 test_a_long_listing()
 test_the_largest_file()
+test_the_largest_rejected_file()
 test_a_long_header_is_read_only_once()
