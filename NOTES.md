@@ -1,11 +1,5 @@
 # Notes
 
-## Open question
-How should a misread volume be put right once its period is closed? The ticket for `correct` says
-that any counted stem can be corrected, but rule 12 says that a closed period's figures never
-change, and they may have been paid. So `correct` refuses to change such a stem's volume, with exit
-2 and the period's name. The office has to settle the difference outside the program.
-
 ## Rules that must always hold
 1. No tree is counted twice, whichever files repeat it and whenever the worker restarts.
 2. No tree is lost: every stem of a complete, readable file ends up in the totals, and stays there.
@@ -63,15 +57,16 @@ change, and they may have been paid. So `correct` refuses to change such a stem'
   record or its checksum is wrong. That includes a whole one that a kill kept from being counted. A
   file that changes faster than it downloads is only collected once it settles.
 - A machine holds a slot for one request, of at most 1 MiB or a minute plus twice `--timeout`, and
-  then goes to the back of the line. So stalled machines slow the others down, but can't stop them.
-  A kill or a power cut loses at most that request's bytes.
+  then goes to the back of the line, unless a file is catching up. So stalled machines slow the
+  others down, but can't stop them. A kill or a power cut loses at most one request's bytes.
 - A file catches up, once in a visit, if it changed after more waiting than listing and downloading.
   Its machine keeps the slot and is listed again, which may take a minute longer than last time. It
   then makes requests for that name's new version for a minute, or for longer while it's on pace to
   finish in half the time that it had waited. If the file changes meanwhile, it gets one more such
-  try. A listing that fails then counts as a broken link.
-- Such a listing is then the machine's last, so `--once` needs all of its files. It may therefore give
-  up on a machine that has several growing files and long waits, though each was counted as it grew.
+  try. If one of those listings fails, that counts as a broken link.
+- Such a listing is then the machine's last, so `--once` needs all of its files. It may therefore
+  give up on a machine that has several growing files and long waits, though it has counted a
+  version of each.
 - Delays double from 2 s to 5 min, less a random part of up to half. After a broken link they start
   over if new bytes came. If only a file failed, the wait is never longer than `--interval`.
 - `--once` gives up on a machine after five broken links with no new bytes between them, five

@@ -141,7 +141,8 @@ though its log won't know of the correction until it's restarted.
 
 **Correct a stem before you close its period.** A closed period's figures never change, so `correct`
 refuses to give one of its stems another volume. It exits with 2 and changes nothing, as it does for
-an unknown stem, or a volume that a production file couldn't have.
+an unknown stem, or a volume that a production file couldn't have. A closed period's misreadings are
+settled outside the program.
 
 If it meets a `close` or another `correct`, one may exit with 3 and say that it closed or corrected
 nothing. If it's killed or fails, the correction is wholly made or not at all. Either way, run it
@@ -210,6 +211,7 @@ Every counted stem is kept in memory, at 150 to 250 MB for each million. A file 
 stems took 4 s and 1.7 GB to collect over loopback. While it's read, a file of very short rows can
 take 30 times its size. `correct`, `close` and each report read the whole ledger, which for 5.5
 million stems took 2.5 to 4.5 s and up to 1.4 GB. With 100,000 corrections, it took 1 to 2 s more.
+Rejected good rows are kept in memory too. With 11 million, `totals` took 5 s and 3.5 GB.
 
 ## What's proved and what's tested
 
@@ -238,6 +240,15 @@ The numbers are those of the rules in NOTES.md. Three limits apply throughout:
 Only tested: joining the pieces of a listing as they arrive, reading a file's rows, where its copy
 goes, printing the totals, that a file that keeps changing or failing doesn't hold up the machine's
 others, and that the machines take turns to record their receipts in the one ledger.
+
+**A rejected file's trees aren't forgotten (16).** Proved:
+- A rejection's receipt counts no stem. It has each good row that was read from the file, unless
+  that stem is counted or the ledger already has that row for that file.
+- The ledger keeps every such row. Once a file has a later receipt, the list behind its warning has
+  every uncounted stem of those rows, and no counted one.
+
+Only tested: which rows are good, that the list has nothing else, which stem is the earliest, and
+printing the warning. Those are compared with plain models, on generated files and versions.
 
 **Lost ledger files and unfinished runs are noticed (8, 9, 10).** Proved:
 - Loading the ledger fails if it lacks a receipt, correction or period that `receipt-count.json`
@@ -310,10 +321,12 @@ unless saving them fails, and that the worker looks for a stop before it begins 
 tested that a stop makes a fetch return what it has, and that it doesn't interrupt the work on the
 disk. If stopping takes over 30 s, the worker ends as if it had been killed.
 
-**A stalled machine doesn't stop the others (7).** This is only tested, as are timeouts, delays and
-slots. The tests have more stalled machines than slots, answers and listings that never end, and slow
-HTTPS links. It's proved that nothing is fetched of a file whose listed size is over the limit.
-That the limit is `--max-file-size`, and that a `--once` run ends, are only tested.
+**A stalled machine doesn't stop the others, and a growing file gets through (7, 17).** This is only
+tested, as are timeouts, delays, slots and the refusal of a shared address. The tests have more
+stalled machines than slots, answers and listings that never end, and slow HTTPS links. They draw
+files that download ten times as fast as they change, behind up to twelve other machines. It's
+proved that nothing is fetched of a file whose listed size is over the limit. That the limit is
+`--max-file-size`, and that a `--once` run ends, are only tested.
 
 The compiler checks that only the functions that these proofs are about can add to the ledger,
 change a volume, confirm bytes or write a file.
