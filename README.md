@@ -224,7 +224,7 @@ The numbers are those of the rules in NOTES.md. Three limits apply throughout:
   That's tested, in simulations with kills, power cuts, failing disks and lost replies, and by
   scripts that run the built program on real sockets with a million stems.
 
-**Each tree counts once, and none is lost (1, 2).** Proved:
+**Each tree counts once, and none is lost (1).** Proved:
 - Each identifier is counted once, by its first reading, even if one file has it twice. A counted
   stem is never dropped, and only a correction changes it.
 - The total count and volume, and those of each species, are exactly those of the counted stems.
@@ -241,7 +241,7 @@ Only tested: joining the pieces of a listing as they arrive, reading a file's ro
 goes, printing the totals, that a file that keeps changing or failing doesn't hold up the machine's
 others, and that the machines take turns to record their receipts in the one ledger.
 
-**A rejected file's trees aren't forgotten (16).** Proved:
+**A rejected file's trees aren't forgotten (7).** Proved:
 - A rejection's receipt counts no stem. It has each good row that was read from the file, unless
   that stem is counted or the ledger already has that row for that file.
 - The ledger keeps every such row. Once a file has a later receipt, the list behind its warning has
@@ -250,7 +250,7 @@ others, and that the machines take turns to record their receipts in the one led
 Only tested: which rows are good, that the list has nothing else, which stem is the earliest, and
 printing the warning. Those are compared with plain models, on generated files and versions.
 
-**Lost ledger files and unfinished runs are noticed (8, 9, 10).** Proved:
+**Lost ledger files and unfinished runs are noticed (6, 8, 9).** Proved:
 - Loading the ledger fails if it lacks a receipt, correction or period that `receipt-count.json`
   counts. It also fails if a closed period lacks any of its own, or a corrected stem is missing.
 - That count reads back as it was saved, and an unreadable one isn't taken for a missing one.
@@ -268,7 +268,7 @@ tried with a kill, a power cut, a failing disk and another command at each step 
 A running worker doesn't notice a loss from the ledger. And `close` and the reports don't warn of
 files that haven't arrived, so go by the exit code of `sync --once` for that.
 
-**Each tree is paid for once (11, 12, 13).** Proved:
+**Each tree is paid for once (10, 11, 13).** Proved:
 - The reports work from a list that has each counted stem once, in the order counted. A stem has the
   machine and file of its first receipt, and is in the first period that was closed with that
   receipt, or else in `open`. Asking for a period gives exactly its stems.
@@ -287,7 +287,7 @@ that each report picks the right period and groups, the order and printing of it
 kill, a power cut or a second run does to a closing. The reports are compared with a plain model, on
 generated files, corrections and closings.
 
-**A correction changes one volume, and lasts (14, 15).** Proved:
+**A correction changes one volume, and lasts (12, 13).** Proved:
 - A correction gives its stem the new volume, and changes no other stem, and no stem's species,
   machine, file, period or place. The sums above still hold. The ledger only refuses one whose stem
   isn't counted, or that would change a closed period's volume.
@@ -301,13 +301,13 @@ generated files, corrections and closings.
 Only tested: reading the identifier and the volume, printing the row, what a kill or a power cut
 does to a correction, and that a correction and a closing that meet never miss each other.
 
-**Only whole files of one version count (3, 4).** The SHA-256 is checked on every download. It's
+**Only whole files of one version count (2).** The SHA-256 is checked on every download. It's
 proved that the bytes that are counted have the checksum that their receipt names, and that bytes
 which have it pass the check. That keeps out an unfinished or spliced download. But the checksum is
 the machine's own, so a file that it lists while half written passes too. Rejecting one that ends in
 the middle of a row is only tested, as is throwing away the partial copy of a changed file.
 
-**A download resumes from confirmed bytes (5).** Proved:
+**A download resumes from confirmed bytes (3).** Proved:
 - New bytes are written right after the confirmed ones, in their own version's file, and are synced
   before their size is saved. That size reads back the same.
 - A download opens at the saved size, with anything after it cut off. It starts over if there's no
@@ -316,12 +316,12 @@ the middle of a row is only tested, as is throwing away the partial copy of a ch
 
 Only tested: that the HTTP request asks for that range, and that an answer with another is refused.
 
-**Stopping loses nothing (6).** It's proved that all the bytes that a fetch returns are confirmed,
+**Stopping loses nothing (4).** It's proved that all the bytes that a fetch returns are confirmed,
 unless saving them fails, and that the worker looks for a stop before it begins a file. It's only
 tested that a stop makes a fetch return what it has, and that it doesn't interrupt the work on the
 disk. If stopping takes over 30 s, the worker ends as if it had been killed.
 
-**A stalled machine doesn't stop the others, and a growing file gets through (7, 17).** This is only
+**A stalled machine doesn't stop the others, and a growing file gets through (5, 6).** This is only
 tested, as are timeouts, delays, slots and the refusal of a shared address. The tests have more
 stalled machines than slots, answers and listings that never end, and slow HTTPS links. They draw
 files that download ten times as fast as they change, behind up to twelve other machines. It's
