@@ -8,6 +8,7 @@ import io
 import json { Json }
 import semaphore
 import ./corrections { Change, Correction }
+import ./ledger_files { Damaged, file_name, file_number, ledger_folder }
 import ./periods { Period }
 import ./production { Stem, StemVolume }
 import ./tally { News, Tally, Total, first_reading }
@@ -179,13 +180,16 @@ spec fn stems_of(receipts: [Receipt]) -> [Stem] { receipts.flat_map(receipt => r
 pub shared port Books = Ledger
 pub shared port RecordingTurn = semaphore.Semaphore
 
-pub data Damaged { file: Text, reason: Text, lost_periods: List<periods.Name> = [] }
+// What a run was doing when it found that the ledger that it had loaded was out of date.
+pub type Overtaken = closing | correcting
 
-pub Damaged is Shown {
+pub Overtaken is Shown {
   fn text(self) -> LogLine {
-    problem: LogLine = "the ledger is damaged at {@file}: {@reason}"
-    if @lost_periods.is_empty() { return problem }
-    "{problem}. The closed periods that it has lost are: {@lost_periods.join(", ")}"
+    cause: LogLine = "another run has just closed a period or made a correction"
+    match self {
+      :closing => "{cause}, so this one closed nothing"
+      :correcting => "{cause}, so this one corrected nothing"
+    }
   }
 }
 
@@ -345,9 +349,9 @@ fn Ledger.add_correction(edit self, correction: Correction) -> Change {
 pub fn correct(data: Path, stem_cell: Str, volume_cell: Str) -> Change {
   // It saves one correction: the next, with the stem and volume that were asked for.
   claim before load_synced(folder) { folder.bytes == data.bytes }
-  claim corrections.save.calls.size <= 1
-  claim before corrections.save(folder, number, saved) {
-    folder.bytes == ledger_folder(data).bytes
+  claim ledger_files.save.calls.size <= 1
+  claim before ledger_files.save<Correction>(folder, number, saved) {
+    folder.bytes == data.bytes
       and last load_synced returned loaded
       and number == loaded.corrected.size + 1
       and loaded.can_correct(saved)
@@ -358,18 +362,20 @@ pub fn correct(data: Path, stem_cell: Str, volume_cell: Str) -> Change {
   }
 
   // It first makes sure that no period has been closed since it loaded the ledger.
-  claim before periods.is_saved(folder, number) {
-    folder.bytes == ledger_folder(data).bytes
+  claim before ledger_files.is_saved<Period>(folder, number) {
+    folder.bytes == data.bytes
       and last load_synced returned loaded
       and number == loaded.closed.size + 1
   }
 
-  claim before corrections.save(_, _, _) { last periods.is_saved returned false }
+  claim before ledger_files.save<Correction>(_, _, _) {
+    last ledger_files.is_saved<Period> returned false
+  }
 
   // It only returns once the correction is saved, and it tells of the volume that this replaced.
   claim if succeeds {
     last load_synced returned loaded
-      and last corrections.save(_, _, saved) returned _
+      and last ledger_files.save<Correction>(_, _, saved) returned _
       and result.stem == saved.stem
       and result.new_volume == saved.volume
       and loaded.tally.counted.get(saved.stem)?.volume == result.old_volume
@@ -380,7 +386,7 @@ pub fn correct(data: Path, stem_cell: Str, volume_cell: Str) -> Change {
   claim before raise_count(folder, count) {
     folder.bytes == data.bytes
       and last load_synced returned loaded
-      and last corrections.save(_, number, _) returned _
+      and last ledger_files.save<Correction>(_, number, _) returned _
       and count.corrections == number
       and count.receipts == loaded.receipts.size
       and count.periods.size == loaded.closed.size
@@ -388,7 +394,7 @@ pub fn correct(data: Path, stem_cell: Str, volume_cell: Str) -> Change {
 
   // One that's refused saves nothing.
   claim if fails corrections.Refusal(_) {
-    corrections.save never called and raise_count never called
+    ledger_files.save never called and raise_count never called
   }
 
   var ledger = load_synced(data)
@@ -400,11 +406,13 @@ pub fn correct(data: Path, stem_cell: Str, volume_cell: Str) -> Change {
   correction = Correction { stem, volume, receipt: ledger.receipt_of(stem) }
   change = ledger.add_correction(correction)
   in_turn(data, () => {
-    if periods.is_saved(ledger_folder(data), ledger.closed.size + 1) {
-      fail corrections.Overtaken {}
-    }
+    if ledger_files.is_saved<Period>(data, ledger.closed.size + 1) { fail Overtaken.correcting }
 
-    corrections.save(ledger_folder(data), ledger.corrected.size, correction)
+    ledger_files.save(
+      data, ledger.corrected.size, correction,
+    ) catch io.Error { reason: :exists, .. } {
+      fail Overtaken.correcting
+    }
   })
 
   raise_count(data, count_of(ledger))
@@ -416,9 +424,9 @@ pub fn correct(data: Path, stem_cell: Str, volume_cell: Str) -> Change {
 pub fn close(data: Path, name: periods.Name) -> Ledger {
   // It saves one period: the next, with a new name, and with every receipt that's safely there.
   claim before load_synced(folder) { folder.bytes == data.bytes }
-  claim periods.save.calls.size <= 1
-  claim before periods.save(folder, number, saved) {
-    folder.bytes == ledger_folder(data).bytes
+  claim ledger_files.save.calls.size <= 1
+  claim before ledger_files.save<Period>(folder, number, saved) {
+    folder.bytes == data.bytes
       and last load_synced returned loaded
       and number == loaded.closed.size + 1
       and saved.name == name
@@ -428,30 +436,35 @@ pub fn close(data: Path, name: periods.Name) -> Ledger {
   }
 
   // It first makes sure that no correction has been made since it loaded the ledger.
-  claim before corrections.is_saved(folder, number) {
-    folder.bytes == ledger_folder(data).bytes
+  claim before ledger_files.is_saved<Correction>(folder, number) {
+    folder.bytes == data.bytes
       and last load_synced returned loaded
       and number == loaded.corrected.size + 1
   }
 
-  claim before periods.save(_, _, _) { last corrections.is_saved returned false }
+  claim before ledger_files.save<Period>(_, _, _) {
+    last ledger_files.is_saved<Correction> returned false
+  }
 
   // It only returns once the period is saved, and what it returns has just that added.
   claim if succeeds {
     last load_synced returned loaded
-      and last periods.save(_, _, saved) returned _
+      and last ledger_files.save<Period>(_, _, saved) returned _
       and identical(result, Ledger { ..loaded, closed: loaded.closed + [saved] })
   }
 
   // The saved count is raised to cover the period, but only once that's safely saved.
-  claim before raise_count(folder, _) { folder.bytes == data.bytes and periods.save returned _ }
+  claim before raise_count(folder, _) {
+    folder.bytes == data.bytes and ledger_files.save<Period> returned _
+  }
+
   claim if succeeds {
     last raise_count(_, count) returned _ and count == count_of(result)
   }
 
   // It only refuses a name that's taken, and then it saves nothing.
   claim if fails periods.Refusal(_) {
-    periods.save never called
+    ledger_files.save never called
       and last load_synced returned loaded
       and any earlier in loaded.closed { earlier.name == name }
   }
@@ -460,11 +473,11 @@ pub fn close(data: Path, name: periods.Name) -> Ledger {
   period = Period { name, receipts: ledger.batches.size, corrections: ledger.corrected.size }
   if not periods.can_follow(ledger.closed, period) { fail periods.Refusal.already_closed(name) }
   in_turn(data, () => {
-    if corrections.is_saved(ledger_folder(data), ledger.corrected.size + 1) {
-      fail periods.Overtaken {}
-    }
+    if ledger_files.is_saved<Correction>(data, ledger.corrected.size + 1) { fail Overtaken.closing }
 
-    periods.save(ledger_folder(data), ledger.closed.size + 1, period)
+    ledger_files.save(data, ledger.closed.size + 1, period) catch io.Error { reason: :exists, .. } {
+      fail Overtaken.closing
+    }
   })
 
   ledger.add_period(period)
@@ -484,12 +497,12 @@ fn in_turn<E>(data: Path, work: fn() fails E) {
 pub fn record(data: Path, receipt: Receipt) -> News {
   // A stem is only taken as counted once its receipt is safely saved.
   claim before Books.apply(applied) {
-    last save_receipt(_, _, saved) returned _ and saved == applied
+    last ledger_files.save<Receipt>(_, _, saved) returned _ and saved == applied
   }
 
   // What's saved is this receipt, with all of its news, under the ledger's next number.
   claim before Books.news(stems) { stems == receipt.stems }
-  claim before save_receipt(folder, number, saved) {
+  claim before ledger_files.save<Receipt>(folder, number, saved) {
     folder.bytes == data.bytes
       and last Books.next_number returned next
       and number == next
@@ -499,14 +512,14 @@ pub fn record(data: Path, receipt: Receipt) -> News {
   }
 
   // It only returns once the receipt is saved and counted, and it does each of those once.
-  claim if succeeds { save_receipt returned _ and Books.apply called }
-  claim save_receipt.calls.size <= 1 and Books.apply.calls.size <= 1
+  claim if succeeds { ledger_files.save<Receipt> returned _ and Books.apply called }
+  claim ledger_files.save.calls.size <= 1 and Books.apply.calls.size <= 1
 
   // The saved count is raised to this receipt's number, but only once that's safely saved.
   claim if succeeds { raise_count returned _ }
   claim before raise_count(folder, count) {
     folder.bytes == data.bytes
-      and last save_receipt(_, number, _) returned _
+      and last ledger_files.save<Receipt>(_, number, _) returned _
       and count.receipts == number
       and count.periods.is_empty()
       and count.corrections == 0
@@ -516,23 +529,11 @@ pub fn record(data: Path, receipt: Receipt) -> News {
     news = Books.news(receipt.stems)
     trimmed = Receipt { ..receipt, stems: news.stems, good_rows: Books.rows_to_keep(receipt) }
     number = Books.next_number()
-    save_receipt(data, number, trimmed)
+    ledger_files.save(data, number, trimmed)
     Books.apply(trimmed)
     raise_count(data, Count { receipts: number })
     news
   })
-}
-
-fn save_receipt(data: Path, number: Int, receipt: Receipt) {
-  // It writes this receipt under this number, and never over another.
-  claim before io.save_new(path, saved, _) {
-    path.bytes == receipt_path(data, number).bytes and json.spells(saved, receipt)
-  }
-
-  claim if succeeds { io.save_new returned _ }
-  claim never uses files except [io.save_new]
-
-  io.save_new(receipt_path(data, number), json.encode(receipt))
 }
 
 // The worker, `correct` and `close` all raise the count, and none may undo what another has added.
@@ -576,21 +577,6 @@ fn save_count(data: Path, count: Count) {
 const count_name = "receipt-count.json"
 
 fn count_path(data: Path) -> Path { "{data}/{count_name}" }
-
-fn ledger_folder(data: Path) -> Path { "{data}/ledger" }
-
-fn receipt_path(data: Path, number: Int) -> Path { "{ledger_folder(data)}/{receipt_name(number)}" }
-
-fn receipt_name(number: Int) -> Text { "{number.zero_pad(8)}.json" }
-
-fn receipt_number(name: Str) -> Int? { (try name.strip_suffix(".json")).to_int() }
-
-// `load` knows every saved receipt by its name.
-pub proof fn names_read_back(number: Int) {
-  require number >= 1
-
-  claim receipt_number(receipt_name(number)) == number
-}
 
 // Opens the ledger for the worker, which has to hold the folder's lock.
 pub fn open(data: Path) -> Ledger {
@@ -658,34 +644,38 @@ pub fn load(data: Path) -> Ledger {
   claim if succeeds {
     any io.list_names(folder) returned names {
       folder.bytes == ledger_folder(data).bytes and every name in names {
-        (receipt_number(name) else 0) <= result.receipts.size
-          and (periods.file_number(name) else 0) <= result.closed.size
-          and (corrections.file_number(name) else 0) <= result.corrected.size
+        (file_number<Receipt>(name) else 0) <= result.receipts.size
+          and (file_number<Period>(name) else 0) <= result.closed.size
+          and (file_number<Correction>(name) else 0) <= result.corrected.size
       }
     }
   }
 
   // It counts each receipt up to there, just as it was read, and in its own place.
-  claim before read_receipt(folder, _) { folder.bytes == data.bytes }
+  claim before ledger_files.read<Receipt>(folder, _) { folder.bytes == data.bytes }
   claim if succeeds {
     every at, counted in result.receipts {
-      any read_receipt(_, number) returned receipt { number == at + 1 and receipt == counted }
+      any ledger_files.read<Receipt>(_, number) returned receipt {
+        number == at + 1 and receipt == counted
+      }
     }
   }
 
   // The same goes for each period.
-  claim before periods.load(folder, _) { folder.bytes == ledger_folder(data).bytes }
+  claim before ledger_files.read<Period>(folder, _) { folder.bytes == data.bytes }
   claim if succeeds {
     every at, closed in result.closed {
-      any periods.load(_, number) returned period { number == at + 1 and period == closed }
+      any ledger_files.read<Period>(_, number) returned period {
+        number == at + 1 and period == closed
+      }
     }
   }
 
   // And for each correction.
-  claim before corrections.load(folder, _) { folder.bytes == ledger_folder(data).bytes }
+  claim before ledger_files.read<Correction>(folder, _) { folder.bytes == data.bytes }
   claim if succeeds {
     every at, made in result.corrected {
-      any corrections.load(_, number) returned correction {
+      any ledger_files.read<Correction>(_, number) returned correction {
         number == at + 1 and correction == made
       }
     }
@@ -697,15 +687,15 @@ pub fn load(data: Path) -> Ledger {
   names = io.list_names(ledger_folder(data)) catch e {
     if saved.is_empty() or e.reason is not :missing { fail e }
     fail Damaged {
-      file: if saved.receipts > 0 { receipt_name(1) } else { periods.file_name(1) },
+      file: if saved.receipts > 0 { file_name<Receipt>(1) } else { file_name<Period>(1) },
       reason: "it's missing, with its whole folder",
       lost_periods: saved.periods,
     }
   }
 
-  highest_receipt = names.filter_map(name => receipt_number(name)).max() else 0
-  highest_period = names.filter_map(name => periods.file_number(name)).max() else 0
-  highest_correction = names.filter_map(name => corrections.file_number(name)).max() else 0
+  highest_receipt = names.filter_map(name => file_number<Receipt>(name)).max() else 0
+  highest_period = names.filter_map(name => file_number<Period>(name)).max() else 0
+  highest_correction = names.filter_map(name => file_number<Correction>(name)).max() else 0
   var ledger = Ledger {}
   {
     read_receipts(data, edit ledger, max(highest_receipt, saved.receipts))
@@ -723,10 +713,21 @@ pub fn load(data: Path) -> Ledger {
     read_corrections(data, edit ledger, max(highest_correction, saved.corrections))
   } catch Damaged(damage) {
     // Whichever file it met first, the office has to know of each period that may be paid twice.
-    fail Damaged { ..damage, lost_periods: periods.missing_from(names, saved.periods) }
+    fail Damaged { ..damage, lost_periods: missing_periods(names, saved.periods) }
   }
 
   ledger
+}
+
+// Returns those of the periods, given in the order of closing, that have no file of these names.
+fn missing_periods(file_names: [Text], closed: [periods.Name]) -> List<periods.Name> {
+  numbers = Set.of(file_names.filter_map(name => file_number<Period>(name)))
+  var missing = List<periods.Name>()
+  for at, name in closed {
+    if not numbers.has(at + 1) { missing.push(name) }
+  }
+
+  missing
 }
 
 // Adds the ledger's next period, which has to have the name that the count gives it, if any.
@@ -743,13 +744,13 @@ fn read_period(data: Path, edit ledger: Ledger, counted_name: periods.Name?) {
   }
 
   number = ledger.closed.size + 1
-  period = periods.load(ledger_folder(data), number)
+  period = ledger_files.read<Period>(data, number)
   if counted_name is some(name) and name != period.name {
-    fail Damaged { file: periods.file_name(number), reason: "it isn't the period {name}" }
+    fail Damaged { file: file_name<Period>(number), reason: "it isn't the period {name}" }
   }
 
   if not periods.can_follow(ledger.closed, period) {
-    fail Damaged { file: periods.file_name(number), reason: "it overlaps an earlier period" }
+    fail Damaged { file: file_name<Period>(number), reason: "it overlaps an earlier period" }
   }
 
   // Its receipts and corrections have to be there, whatever the count and the listing said.
@@ -769,12 +770,12 @@ fn read_corrections(data: Path, edit ledger: Ledger, last_number: Int) {
     invariant ledger.batches.size >= old ledger.batches.size
 
     number = ledger.corrected.size + 1
-    correction = corrections.load(ledger_folder(data), number)
+    correction = ledger_files.read<Correction>(data, number)
 
     // Its receipt has to be there too, even if that was saved while the folder was being listed.
     read_receipts(data, edit ledger, correction.receipt)
     _ = ledger.add_correction(correction) catch refusal {
-      fail Damaged { file: corrections.file_name(number), reason: "{refusal}" }
+      fail Damaged { file: file_name<Correction>(number), reason: "{refusal}" }
     }
   }
 }
@@ -786,7 +787,9 @@ fn read_receipts(data: Path, edit ledger: Ledger, last_number: Int) {
     ledger.batches.size == max(old ledger.batches.size, last_number)
   }
 
-  while ledger.batches.size < last_number { ledger.apply(read_receipt(data, ledger.next_number())) }
+  while ledger.batches.size < last_number {
+    ledger.apply(ledger_files.read<Receipt>(data, ledger.next_number()))
+  }
 }
 
 // A folder that has no count, such as one with only a restored ledger, is taken as it is.
@@ -811,26 +814,4 @@ fn read_count(data: Path) -> Count {
   }
 
   json.decode_saved<Count>(contents) catch e { fail Damaged { file: count_name, reason: "{e}" } }
-}
-
-fn read_receipt(data: Path, number: Int) -> Receipt {
-  // It reads the file that `save_receipt` wrote, and gets back just what was saved there.
-  claim before io.read(path, _) { path.bytes == receipt_path(data, number).bytes }
-  claim every io.read(_, _) returned contents {
-    every saved: Receipt {
-      if json.spells(contents, saved) { succeeds and result == saved }
-    }
-  }
-
-  // A file that isn't a receipt is never taken for one.
-  claim if succeeds {
-    any io.read(_, _) returned contents { json.means_as_saved(json.unmarked(contents), result) }
-  }
-
-  name = receipt_name(number)
-  contents = io.read(receipt_path(data, number)) catch io.Error { reason: :missing, .. } {
-    fail Damaged { file: name, reason: "it's missing" }
-  }
-
-  json.decode_saved<Receipt>(contents) catch e { fail Damaged { file: name, reason: "{e}" } }
 }

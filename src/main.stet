@@ -14,6 +14,7 @@ import ./collector { Collector }
 import ./corrections
 import ./fleet
 import ./ledger { Books, Ledger }
+import ./ledger_files
 import ./partial
 import ./periods
 import ./report
@@ -24,8 +25,13 @@ import ./worker
 // The other modules' claims are about these functions, so nothing may go around them. A stem is
 // only counted from a verified file, by way of a saved receipt.
 claim never uses ledger.record except [Collector.count]
-claim never uses ledger.save_receipt except [ledger.record]
 claim never uses Books.apply except [ledger.record, ledger.load]
+
+// Each kind of ledger file is saved by one function.
+claim never uses ledger_files.save except [ledger.record, ledger.correct, ledger.close]
+claim before ledger_files.save<ledger.Receipt>(_, _, _) inside ledger.record { true }
+claim before ledger_files.save<corrections.Correction>(_, _, _) inside ledger.correct { true }
+claim before ledger_files.save<periods.Period>(_, _, _) inside ledger.close { true }
 
 claim never uses ledger.raise_count except [
   ledger.record,
@@ -37,11 +43,9 @@ claim never uses ledger.raise_count except [
 claim never uses ledger.save_count except [ledger.raise_count]
 
 // A period is only closed by way of its saved file.
-claim never uses periods.save except [ledger.close]
 claim never uses Ledger.add_period except [ledger.close, ledger.load]
 
 // A volume is only changed by way of a saved correction.
-claim never uses corrections.save except [ledger.correct]
 claim never uses Ledger.add_correction except [ledger.correct, ledger.load]
 claim never uses Tally.correct except [Ledger.add_correction]
 
@@ -59,10 +63,8 @@ claim never uses files except [
   io.lock,
   io.make_folders,
   io.sync,
-  ledger.save_receipt,
+  ledger_files.save,
   ledger.save_count,
-  periods.save,
-  corrections.save,
   partial.open,
   partial.Partial.append,
   partial.discard,

@@ -2,9 +2,7 @@
 // It has the stems of those that no earlier period has. Receipts never change, and new ones get
 // higher numbers, so one atomic save fixes its stems for good, without the worker's help.
 // It also says how many corrections there were, since no later one may change its figures.
-import io
 import json { Json }
-import ./ledger { Damaged }
 
 // The period of the stems that no closed one has.
 pub const open_name = "open"
@@ -36,14 +34,6 @@ pub Refusal is Shown {
   }
 }
 
-pub data Overtaken {}
-
-pub Overtaken is Shown {
-  fn text(self) -> LogLine {
-    "another run has just closed a period or made a correction, so this one closed nothing"
-  }
-}
-
 // The name of the period that has this receipt's stems.
 pub fn name_for(closed: [Period], receipt_number: Int) -> Str {
   // It's the first period that was closed after the receipt was saved, and otherwise the open one.
@@ -69,69 +59,4 @@ pub fn can_follow(closed: [Period], next: Period) -> Bool {
       and period.receipts <= next.receipts
       and period.corrections <= next.corrections
   })
-}
-
-pub fn file_name(number: Int) -> Text { "period-{number.zero_pad(8)}.json" }
-
-pub fn file_number(name: Str) -> Int? {
-  (try (try name.strip_prefix("period-")).strip_suffix(".json")).to_int()
-}
-
-// Returns those of the periods, given in the order of closing, whose files aren't in this listing.
-pub fn missing_from(file_names: [Text], closed: [Name]) -> List<Name> {
-  numbers = Set.of(file_names.filter_map(name => file_number(name)))
-  var missing = List<Name>()
-  for at, name in closed {
-    if not numbers.has(at + 1) { missing.push(name) }
-  }
-
-  missing
-}
-
-// `ledger.load` knows every saved period by its name.
-pub proof fn names_read_back(number: Int) {
-  require number >= 1
-
-  claim file_number(file_name(number)) == number
-}
-
-fn path_in(folder: Path, number: Int) -> Path { "{folder}/{file_name(number)}" }
-
-pub fn is_saved(folder: Path, number: Int) -> Bool { io.exists(path_in(folder, number)) }
-
-// Of two runs that meet, only one can have the number.
-pub fn save(folder: Path, number: Int, period: Period) {
-  // It writes this period under this number, and never over another.
-  claim before io.save_new(path, saved, _) {
-    path.bytes == path_in(folder, number).bytes and json.spells(saved, period)
-  }
-
-  claim if succeeds { io.save_new returned _ }
-  claim never uses files except [io.save_new]
-
-  io.save_new(path_in(folder, number), json.encode(period)) catch io.Error { reason: :exists, .. } {
-    fail Overtaken {}
-  }
-}
-
-pub fn load(folder: Path, number: Int) -> Period {
-  // It reads the file that `save` wrote, and gets back just what was saved there.
-  claim before io.read(path, _) { path.bytes == path_in(folder, number).bytes }
-  claim every io.read(_, _) returned contents {
-    every saved: Period {
-      if json.spells(contents, saved) { succeeds and result == saved }
-    }
-  }
-
-  // A file that isn't a period is never taken for one.
-  claim if succeeds {
-    any io.read(_, _) returned contents { json.means_as_saved(json.unmarked(contents), result) }
-  }
-
-  name = file_name(number)
-  contents = io.read(path_in(folder, number)) catch io.Error { reason: :missing, .. } {
-    fail Damaged { file: name, reason: "it's missing" }
-  }
-
-  json.decode_saved<Period>(contents) catch e { fail Damaged { file: name, reason: "{e}" } }
 }
