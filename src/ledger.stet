@@ -1,16 +1,14 @@
 // The saved record of what has been counted: a numbered receipt in DATA/ledger for each version of
 // each file. One atomic save both marks a file as done and counts its stems, so no crash can leave
 // one without the other. The totals aren't saved, but added up from the receipts at each start.
-//
-// A ledger that has lost its newest receipts, corrections or periods looks whole, so their count is
-// saved outside it, in DATA/receipt-count.json. The count may lag behind them, but is never ahead.
 import io
 import json { Json }
 import semaphore
 import ./corrections { Change, Correction }
-import ./ledger_files { Damaged, file_name, file_number, ledger_folder }
+import ./ledger_files { Damaged, Overtaken, file_name, file_number, ledger_folder }
 import ./periods { Period }
 import ./production { Stem, StemVolume }
+import ./saved_count { Count, count_of }
 import ./tally { News, Tally, Total, first_reading }
 
 pub data Receipt {
@@ -23,31 +21,6 @@ pub data Receipt {
 }
 
 pub Receipt is Json { is_saved = true }
-
-// It names the periods, so that the office can be told which it has lost.
-data Count { receipts: Size, periods: List<periods.Name> = [], corrections: Size = 0 }
-
-Count is Json { is_saved = true }
-
-fn Count.is_empty(self) -> Bool { @receipts == 0 and @periods.is_empty() and @corrections == 0 }
-
-fn Count.covers(self, other: Count) -> Bool {
-  @receipts >= other.receipts
-    and @periods.size >= other.periods.size
-    and @corrections >= other.corrections
-}
-
-fn count_of(ledger: Ledger) -> Count {
-  claim result.receipts == ledger.receipts.size and result.periods.size == ledger.closed.size
-  claim every at, period in ledger.closed { result.periods[at] == period.name }
-  claim result.corrections == ledger.corrected.size
-
-  Count {
-    receipts: ledger.batches.size,
-    periods: ledger.closed.map(period => period.name),
-    corrections: ledger.corrected.size,
-  }
-}
 
 // The version of a file that was collected last.
 pub data Collected {
@@ -70,7 +43,9 @@ pub port type Ledger {
   pub readonly batches: List<Batch> = [],                    // one for each receipt
   pub readonly closed: List<Period> = [],                    // in the order of closing
   pub readonly corrected: List<Correction> = [],             // in the order made
-  receipts: ProofOnly<List<Receipt>> = proof_only([]),       // all that it has counted, in order
+
+  // All that it has counted, in order.
+  pub readonly receipts: ProofOnly<List<Receipt>> = proof_only([]),
 }
   claim @batches.size == @receipts.size
 
@@ -176,22 +151,10 @@ pub spec fn start_of(batches: [Batch], at: Int) -> Int { batches.get(at - 1)?.en
 
 spec fn stems_of(receipts: [Receipt]) -> [Stem] { receipts.flat_map(receipt => receipt.stems) }
 
-// The ledger that a worker's tasks share. They take turns to record, since a save lets others run.
+// The ledger that a worker's tasks share. Only one may record at a time, since a save lets
+// the others run.
 pub shared port Books = Ledger
-pub shared port RecordingTurn = semaphore.Semaphore
-
-// What a run was doing when it found that the ledger that it had loaded was out of date.
-pub type Overtaken = closing | correcting
-
-pub Overtaken is Shown {
-  fn text(self) -> LogLine {
-    cause: LogLine = "another run has just closed a period or made a correction"
-    match self {
-      :closing => "{cause}, so this one closed nothing"
-      :correcting => "{cause}, so this one corrected nothing"
-    }
-  }
-}
+pub shared port RecordingLock = semaphore.Semaphore
 
 pub fn Ledger.has(self, machine: Text, file: Text, version: Str) -> Bool {
   // A file is only passed over if this very version of it has a receipt.
@@ -382,8 +345,8 @@ pub fn correct(data: Path, stem_cell: Str, volume_cell: Str) -> Change {
   }
 
   // The saved count is raised to cover the correction, but only once that's safely saved.
-  claim if succeeds { raise_count returned _ }
-  claim before raise_count(folder, count) {
+  claim if succeeds { saved_count.raise returned _ }
+  claim before saved_count.raise(folder, count) {
     folder.bytes == data.bytes
       and last load_synced returned loaded
       and last ledger_files.save<Correction>(_, number, _) returned _
@@ -394,7 +357,7 @@ pub fn correct(data: Path, stem_cell: Str, volume_cell: Str) -> Change {
 
   // One that's refused saves nothing.
   claim if fails corrections.Refusal(_) {
-    ledger_files.save never called and raise_count never called
+    ledger_files.save never called and saved_count.raise never called
   }
 
   var ledger = load_synced(data)
@@ -405,7 +368,7 @@ pub fn correct(data: Path, stem_cell: Str, volume_cell: Str) -> Change {
   volume = production.read_volume(volume_cell) else fail corrections.Refusal.bad_volume(volume_cell)
   correction = Correction { stem, volume, receipt: ledger.receipt_of(stem) }
   change = ledger.add_correction(correction)
-  in_turn(data, () => {
+  ledger_files.with_lock(data, () => {
     if ledger_files.is_saved<Period>(data, ledger.closed.size + 1) { fail Overtaken.correcting }
 
     ledger_files.save(
@@ -415,7 +378,7 @@ pub fn correct(data: Path, stem_cell: Str, volume_cell: Str) -> Change {
     }
   })
 
-  raise_count(data, count_of(ledger))
+  saved_count.raise(data, count_of(ledger))
   change
 }
 
@@ -454,12 +417,12 @@ pub fn close(data: Path, name: periods.Name) -> Ledger {
   }
 
   // The saved count is raised to cover the period, but only once that's safely saved.
-  claim before raise_count(folder, _) {
+  claim before saved_count.raise(folder, _) {
     folder.bytes == data.bytes and ledger_files.save<Period> returned _
   }
 
   claim if succeeds {
-    last raise_count(_, count) returned _ and count == count_of(result)
+    last saved_count.raise(_, count) returned _ and count == count_of(result)
   }
 
   // It only refuses a name that's taken, and then it saves nothing.
@@ -472,7 +435,7 @@ pub fn close(data: Path, name: periods.Name) -> Ledger {
   var ledger = load_synced(data)
   period = Period { name, receipts: ledger.batches.size, corrections: ledger.corrected.size }
   if not periods.can_follow(ledger.closed, period) { fail periods.Refusal.already_closed(name) }
-  in_turn(data, () => {
+  ledger_files.with_lock(data, () => {
     if ledger_files.is_saved<Correction>(data, ledger.corrected.size + 1) { fail Overtaken.closing }
 
     ledger_files.save(data, ledger.closed.size + 1, period) catch io.Error { reason: :exists, .. } {
@@ -481,16 +444,8 @@ pub fn close(data: Path, name: periods.Name) -> Ledger {
   })
 
   ledger.add_period(period)
-  raise_count(data, count_of(ledger))
+  saved_count.raise(data, count_of(ledger))
   ledger
-}
-
-// A closing that missed a correction would pay for the old volume, and a correction that missed a
-// closing would change what was paid. So each looks for the other and saves in one turn. The worker
-// needs a turn to raise the count, so none is held for as long as it takes to load the ledger.
-fn in_turn<E>(data: Path, work: fn() fails E) {
-  _lock = io.lock("{ledger_folder(data)}/")
-  work()
 }
 
 // Saves the receipt, without the stems and good rows that earlier ones have, and then counts it.
@@ -516,8 +471,8 @@ pub fn record(data: Path, receipt: Receipt) -> News {
   claim ledger_files.save.calls.size <= 1 and Books.apply.calls.size <= 1
 
   // The saved count is raised to this receipt's number, but only once that's safely saved.
-  claim if succeeds { raise_count returned _ }
-  claim before raise_count(folder, count) {
+  claim if succeeds { saved_count.raise returned _ }
+  claim before saved_count.raise(folder, count) {
     folder.bytes == data.bytes
       and last ledger_files.save<Receipt>(_, number, _) returned _
       and count.receipts == number
@@ -525,58 +480,16 @@ pub fn record(data: Path, receipt: Receipt) -> News {
       and count.corrections == 0
   }
 
-  semaphore.with_permit(RecordingTurn, () => {
+  semaphore.with_permit(RecordingLock, () => {
     news = Books.news(receipt.stems)
     trimmed = Receipt { ..receipt, stems: news.stems, good_rows: Books.rows_to_keep(receipt) }
     number = Books.next_number()
     ledger_files.save(data, number, trimmed)
     Books.apply(trimmed)
-    raise_count(data, Count { receipts: number })
+    saved_count.raise(data, Count { receipts: number })
     news
   })
 }
-
-// The worker, `correct` and `close` all raise the count, and none may undo what another has added.
-fn raise_count(data: Path, least: Count) {
-  claim before read_count(folder) { folder.bytes == data.bytes }
-
-  // Each part is the larger of the two, so the count never falls, and never overshoots.
-  claim if succeeds { save_count returned _ }
-  claim before save_count(folder, count) {
-    folder.bytes == data.bytes
-      and last read_count returned had
-      and count.receipts == max(had.receipts, least.receipts)
-      and count.periods.size == max(had.periods.size, least.periods.size)
-      and (count.periods == had.periods or count.periods == least.periods)
-      and count.corrections == max(had.corrections, least.corrections)
-  }
-
-  in_turn(data, () => {
-    saved = read_count(data)
-    raised = Count {
-      receipts: max(saved.receipts, least.receipts),
-      periods: if least.periods.size > saved.periods.size { least.periods } else { saved.periods },
-      corrections: max(saved.corrections, least.corrections),
-    }
-
-    save_count(data, raised)
-  })
-}
-
-fn save_count(data: Path, count: Count) {
-  claim before io.save(path, saved, durable) {
-    path.bytes == count_path(data).bytes and json.spells(saved, count) and durable
-  }
-
-  claim if succeeds { io.save returned _ }
-  claim never uses files except [io.save]
-
-  io.save(count_path(data), json.encode(count))
-}
-
-const count_name = "receipt-count.json"
-
-fn count_path(data: Path) -> Path { "{data}/{count_name}" }
 
 // Opens the ledger for the worker, which has to hold the folder's lock.
 pub fn open(data: Path) -> Ledger {
@@ -586,13 +499,13 @@ pub fn open(data: Path) -> Ledger {
   }
 
   // The saved count catches up with the ledger, and isn't touched if that can't be loaded.
-  claim before read_count(folder) { folder.bytes == data.bytes }
-  claim before raise_count(folder, count) {
+  claim before saved_count.read(folder) { folder.bytes == data.bytes }
+  claim before saved_count.raise(folder, count) {
     folder.bytes == data.bytes and last load_synced returned loaded and count == count_of(loaded)
   }
 
   claim if succeeds {
-    raise_count returned _ or any read_count(_) returned count {
+    saved_count.raise returned _ or any saved_count.read(_) returned count {
       count.receipts >= result.receipts.size
         and count.periods.size >= result.closed.size
         and count.corrections >= result.corrected.size
@@ -600,11 +513,11 @@ pub fn open(data: Path) -> Ledger {
   }
 
   // A lost folder isn't made again, since an empty one would be in the way of its backup.
-  saved = read_count(data)
+  saved = saved_count.read(data)
   if saved.is_empty() { io.make_folders(ledger_folder(data)) }
 
   ledger = load_synced(data)
-  if not saved.covers(count_of(ledger)) { raise_count(data, count_of(ledger)) }
+  if not saved.covers(count_of(ledger)) { saved_count.raise(data, count_of(ledger)) }
   ledger
 }
 
@@ -631,9 +544,9 @@ fn load_synced(data: Path) -> Ledger {
 // twice.
 pub fn load(data: Path) -> Ledger {
   // It goes as far as the saved count, and as the highest number in the folder.
-  claim before read_count(folder) { folder.bytes == data.bytes }
+  claim before saved_count.read(folder) { folder.bytes == data.bytes }
   claim if succeeds {
-    any read_count(_) returned count {
+    any saved_count.read(_) returned count {
       count.receipts <= result.receipts.size
         and count.corrections <= result.corrected.size
         and count.periods.size <= result.closed.size
@@ -683,7 +596,7 @@ pub fn load(data: Path) -> Ledger {
 
   claim never uses files except [files.read]
 
-  saved = read_count(data)
+  saved = saved_count.read(data)
   names = io.list_names(ledger_folder(data)) catch e {
     if saved.is_empty() or e.reason is not :missing { fail e }
     fail Damaged {
@@ -790,28 +703,4 @@ fn read_receipts(data: Path, edit ledger: Ledger, last_number: Int) {
   while ledger.batches.size < last_number {
     ledger.apply(ledger_files.read<Receipt>(data, ledger.next_number()))
   }
-}
-
-// A folder that has no count, such as one with only a restored ledger, is taken as it is.
-fn read_count(data: Path) -> Count {
-  // It reads the file that `save_count` wrote, and gets back the count that was saved there.
-  claim before io.read(path, _) { path.bytes == count_path(data).bytes }
-  claim every io.read(_, _) returned contents {
-    every saved: Count {
-      if json.spells(contents, saved) { succeeds and result == saved }
-    }
-  }
-
-  // A count that can't be read is never taken for a missing one.
-  claim if succeeds {
-    io.read failed io.Error { reason: :missing, .. } or any io.read(_, _) returned contents {
-      json.means_as_saved(json.unmarked(contents), result)
-    }
-  }
-
-  contents = io.read(count_path(data)) catch io.Error { reason: :missing, .. } {
-    return Count { receipts: 0 }
-  }
-
-  json.decode_saved<Count>(contents) catch e { fail Damaged { file: count_name, reason: "{e}" } }
 }

@@ -9,11 +9,11 @@ fn receipt(machine: Str, version: Str, ids: [Str]) -> Receipt {
 }
 
 test "what was recorded is known after a restart" {
-  with Books = open("data"), RecordingTurn = semaphore.Semaphore.new(1) {
+  with Books = open("data"), RecordingLock = semaphore.Semaphore.new(1) {
     _ = record("data", receipt("north", "v1", ["a", "b"]))
   }
 
-  with Books = open("data"), RecordingTurn = semaphore.Semaphore.new(1) {
+  with Books = open("data"), RecordingLock = semaphore.Semaphore.new(1) {
     expect Books.has("north", "a.csv", "v1")
     expect not Books.has("north", "a.csv", "v2") and not Books.has("south", "a.csv", "v1")
     expect record("data", receipt("north", "v2", ["a", "b", "c"])).stems.size == 1
@@ -23,7 +23,7 @@ test "what was recorded is known after a restart" {
 }
 
 test "machines that record the same stem at once, on a failing disk, save it once" {
-  with Books = open("data"), RecordingTurn = semaphore.Semaphore.new(1) {
+  with Books = open("data"), RecordingLock = semaphore.Semaphore.new(1) {
     saved = simulate(() => tasks.map(["x", "y", "z"], machine => {
       _ = record("data", receipt(machine, "v1", ["shared", machine])) catch _ { return none }
       some("{machine}")

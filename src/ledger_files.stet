@@ -22,7 +22,28 @@ pub Damaged is Shown {
   }
 }
 
+// What a run was doing when it found that the ledger that it had loaded was out of date.
+pub type Overtaken = closing | correcting
+
+pub Overtaken is Shown {
+  fn text(self) -> LogLine {
+    cause: LogLine = "another run has just closed a period or made a correction"
+    match self {
+      :closing => "{cause}, so this one closed nothing"
+      :correcting => "{cause}, so this one corrected nothing"
+    }
+  }
+}
+
 pub fn ledger_folder(data: Path) -> Path { "{data}/ledger" }
+
+// A closing that missed a correction would pay for the old volume, and a correction that missed a
+// closing would change what was paid. So each holds this lock while it looks for the other and
+// saves. The worker needs it to raise the count, so nobody holds it while loading the ledger.
+pub fn with_lock<E>(data: Path, work: fn() fails E) {
+  _lock = io.lock("{ledger_folder(data)}/")
+  work()
+}
 
 pub fn file_name<T: Numbered>(number: Int) -> Text { "{T.prefix}{number.zero_pad(8)}.json" }
 

@@ -18,6 +18,7 @@ import ./ledger_files
 import ./partial
 import ./periods
 import ./report
+import ./saved_count
 import ./service
 import ./tally { Tally }
 import ./worker
@@ -33,14 +34,9 @@ claim before ledger_files.save<ledger.Receipt>(_, _, _) inside ledger.record { t
 claim before ledger_files.save<corrections.Correction>(_, _, _) inside ledger.correct { true }
 claim before ledger_files.save<periods.Period>(_, _, _) inside ledger.close { true }
 
-claim never uses ledger.raise_count except [
-  ledger.record,
-  ledger.open,
-  ledger.correct,
-  ledger.close,
-]
+claim never uses saved_count.raise except [ledger.record, ledger.open, ledger.correct, ledger.close]
 
-claim never uses ledger.save_count except [ledger.raise_count]
+claim never uses saved_count.save except [saved_count.raise]
 
 // A period is only closed by way of its saved file.
 claim never uses Ledger.add_period except [ledger.close, ledger.load]
@@ -64,7 +60,7 @@ claim never uses files except [
   io.make_folders,
   io.sync,
   ledger_files.save,
-  ledger.save_count,
+  saved_count.save,
   partial.open,
   partial.Partial.append,
   partial.discard,

@@ -5,7 +5,7 @@ import semaphore
 import sockets
 import tasks
 import ./collector { Collector, DownloadSlots, Listing, Stopped }
-import ./ledger { Books, RecordingTurn }
+import ./ledger { Books, RecordingLock }
 import ./retries { Retries }
 import ./service { Service }
 
@@ -30,7 +30,7 @@ pub fn run(data: Path, take collectors: List<Collector>, slots: Size, schedule: 
   _lock = io.lock("{data}/", 0s) catch io.Error { reason: :busy, .. } { fail AlreadyRunning {} }
 
   with Books = ledger.open(data),
-      RecordingTurn = semaphore.Semaphore.new(1),
+      RecordingLock = semaphore.Semaphore.new(1),
       DownloadSlots = semaphore.Semaphore.new(slots) {
     (results, signal) = sockets.until_signal([:term, :int, :hup], time_to_stop, () => {
       tasks.map(collectors, collector => tend(collector, schedule))
