@@ -5,7 +5,8 @@ import io
 import json { Json }
 import semaphore
 import ./corrections { Change, Correction }
-import ./ledger_files { Damaged, Overtaken, file_name, file_number, ledger_folder }
+import ./ledger_files { Overtaken, ledger_folder }
+import ./loading
 import ./periods { Period }
 import ./production { Stem, StemVolume }
 import ./saved_count { Count, count_of }
@@ -37,7 +38,7 @@ pub data Batch { machine: Text, file: Text, end: Size }
 // What has become of one version of a file.
 pub type Outcome = uncollected | counted | rejected(reason: Text)
 
-pub port type Ledger {
+pub type Ledger {
   pub readonly tally: Tally = Tally.new(),
   pub readonly files: Map<(Text, Text), Collected> = Map(),  // by machine and name
   pub readonly batches: List<Batch> = [],                    // one for each receipt
@@ -153,8 +154,10 @@ spec fn stems_of(receipts: [Receipt]) -> [Stem] { receipts.flat_map(receipt => r
 
 // The ledger that a worker's tasks share. Only one may record at a time, since a save lets
 // the others run.
-pub shared port Books = Ledger
+pub shared port Books = Ledger { has, outcome, total, news, rows_to_keep, next_number, apply }
 pub shared port RecordingLock = semaphore.Semaphore
+
+pub fn Ledger.new() -> Ledger { Ledger {} }
 
 pub fn Ledger.has(self, machine: Text, file: Text, version: Str) -> Bool {
   // A file is only passed over if this very version of it has a receipt.
@@ -249,7 +252,7 @@ internal fn Ledger.apply(edit self, receipt: Receipt) {
   @receipts = proof_only(@receipts + [receipt])
 }
 
-fn Ledger.add_period(edit self, period: Period) {
+internal fn Ledger.add_period(edit self, period: Period) {
   proved require period.receipts <= @batches.size and periods.can_follow(@closed, period)
   proved require period.corrections == @corrected.size
 
@@ -277,7 +280,7 @@ spec fn Ledger.can_correct(self, correction: Correction) -> Bool {
     or every period in @closed { start_of(@batches, period.receipts) <= position }
 }
 
-fn Ledger.add_correction(edit self, correction: Correction) -> Change {
+internal fn Ledger.add_correction(edit self, correction: Correction) -> Change {
   // It's only refused for an unknown stem, or if it would change a closed period's figures.
   claim fails == not (old self).can_correct(correction)
   claim if fails { identical(self, old self) }
@@ -311,11 +314,11 @@ fn Ledger.add_correction(edit self, correction: Correction) -> Change {
 // after the ledger, since damage comes first.
 pub fn correct(data: Path, stem_cell: Str, volume_cell: Str) -> Change {
   // It saves one correction: the next, with the stem and volume that were asked for.
-  claim before load_synced(folder) { folder.bytes == data.bytes }
+  claim before loading.load_synced(folder) { folder.bytes == data.bytes }
   claim ledger_files.save.calls.size <= 1
   claim before ledger_files.save<Correction>(folder, number, saved) {
     folder.bytes == data.bytes
-      and last load_synced returned loaded
+      and last loading.load_synced returned loaded
       and number == loaded.corrected.size + 1
       and loaded.can_correct(saved)
       and last production.read_label(stem_cell, _) returned stem
@@ -327,7 +330,7 @@ pub fn correct(data: Path, stem_cell: Str, volume_cell: Str) -> Change {
   // It first makes sure that no period has been closed since it loaded the ledger.
   claim before ledger_files.is_saved<Period>(folder, number) {
     folder.bytes == data.bytes
-      and last load_synced returned loaded
+      and last loading.load_synced returned loaded
       and number == loaded.closed.size + 1
   }
 
@@ -337,7 +340,7 @@ pub fn correct(data: Path, stem_cell: Str, volume_cell: Str) -> Change {
 
   // It only returns once the correction is saved, and it tells of the volume that this replaced.
   claim if succeeds {
-    last load_synced returned loaded
+    last loading.load_synced returned loaded
       and last ledger_files.save<Correction>(_, _, saved) returned _
       and result.stem == saved.stem
       and result.new_volume == saved.volume
@@ -348,7 +351,7 @@ pub fn correct(data: Path, stem_cell: Str, volume_cell: Str) -> Change {
   claim if succeeds { saved_count.raise returned _ }
   claim before saved_count.raise(folder, count) {
     folder.bytes == data.bytes
-      and last load_synced returned loaded
+      and last loading.load_synced returned loaded
       and last ledger_files.save<Correction>(_, number, _) returned _
       and count.corrections == number
       and count.receipts == loaded.receipts.size
@@ -360,7 +363,7 @@ pub fn correct(data: Path, stem_cell: Str, volume_cell: Str) -> Change {
     ledger_files.save never called and saved_count.raise never called
   }
 
-  var ledger = load_synced(data)
+  var ledger = loading.load_synced(data)
   stem = production.read_label(stem_cell, "stem") catch _ {
     fail corrections.Refusal.bad_stem(stem_cell)
   }
@@ -386,11 +389,11 @@ pub fn correct(data: Path, stem_cell: Str, volume_cell: Str) -> Change {
 // the worker saves meanwhile stay open.
 pub fn close(data: Path, name: periods.Name) -> Ledger {
   // It saves one period: the next, with a new name, and with every receipt that's safely there.
-  claim before load_synced(folder) { folder.bytes == data.bytes }
+  claim before loading.load_synced(folder) { folder.bytes == data.bytes }
   claim ledger_files.save.calls.size <= 1
   claim before ledger_files.save<Period>(folder, number, saved) {
     folder.bytes == data.bytes
-      and last load_synced returned loaded
+      and last loading.load_synced returned loaded
       and number == loaded.closed.size + 1
       and saved.name == name
       and saved.receipts == loaded.receipts.size
@@ -401,7 +404,7 @@ pub fn close(data: Path, name: periods.Name) -> Ledger {
   // It first makes sure that no correction has been made since it loaded the ledger.
   claim before ledger_files.is_saved<Correction>(folder, number) {
     folder.bytes == data.bytes
-      and last load_synced returned loaded
+      and last loading.load_synced returned loaded
       and number == loaded.corrected.size + 1
   }
 
@@ -411,7 +414,7 @@ pub fn close(data: Path, name: periods.Name) -> Ledger {
 
   // It only returns once the period is saved, and what it returns has just that added.
   claim if succeeds {
-    last load_synced returned loaded
+    last loading.load_synced returned loaded
       and last ledger_files.save<Period>(_, _, saved) returned _
       and identical(result, Ledger { ..loaded, closed: loaded.closed + [saved] })
   }
@@ -428,11 +431,11 @@ pub fn close(data: Path, name: periods.Name) -> Ledger {
   // It only refuses a name that's taken, and then it saves nothing.
   claim if fails periods.Refusal(_) {
     ledger_files.save never called
-      and last load_synced returned loaded
+      and last loading.load_synced returned loaded
       and any earlier in loaded.closed { earlier.name == name }
   }
 
-  var ledger = load_synced(data)
+  var ledger = loading.load_synced(data)
   period = Period { name, receipts: ledger.batches.size, corrections: ledger.corrected.size }
   if not periods.can_follow(ledger.closed, period) { fail periods.Refusal.already_closed(name) }
   ledger_files.with_lock(data, () => {
@@ -493,15 +496,17 @@ pub fn record(data: Path, receipt: Receipt) -> News {
 
 // Opens the ledger for the worker, which has to hold the folder's lock.
 pub fn open(data: Path) -> Ledger {
-  claim before load_synced(folder) { folder.bytes == data.bytes }
+  claim before loading.load_synced(folder) { folder.bytes == data.bytes }
   claim if succeeds {
-    last load_synced returned loaded and identical(result, loaded)
+    last loading.load_synced returned loaded and identical(result, loaded)
   }
 
   // The saved count catches up with the ledger, and isn't touched if that can't be loaded.
   claim before saved_count.read(folder) { folder.bytes == data.bytes }
   claim before saved_count.raise(folder, count) {
-    folder.bytes == data.bytes and last load_synced returned loaded and count == count_of(loaded)
+    folder.bytes == data.bytes
+      and last loading.load_synced returned loaded
+      and count == count_of(loaded)
   }
 
   claim if succeeds {
@@ -516,191 +521,7 @@ pub fn open(data: Path) -> Ledger {
   saved = saved_count.read(data)
   if saved.is_empty() { io.make_folders(ledger_folder(data)) }
 
-  ledger = load_synced(data)
+  ledger = loading.load_synced(data)
   if not saved.covers(count_of(ledger)) { saved_count.raise(data, count_of(ledger)) }
   ledger
-}
-
-// Another run may not have synced the name of the last file that it saved, and a period or a count
-// mustn't outlast its files in a power cut. That run may still be at work, so the sync has to come
-// after the reading.
-fn load_synced(data: Path) -> Ledger {
-  claim before load(folder) { folder.bytes == data.bytes }
-  claim if succeeds { last load returned loaded and identical(result, loaded) }
-  claim if succeeds {
-    after load(_) returned _ {
-      any io.sync(synced) returned _ { synced.bytes == ledger_folder(data).bytes }
-    }
-  }
-
-  ledger = load(data)
-  io.sync(ledger_folder(data))
-  io.sync(data)
-  ledger
-}
-
-// Needs no lock, since receipts, corrections and periods are saved in order and never change. It
-// fails at one that's missing or unreadable, because the totals would be wrong, or stems paid for
-// twice.
-pub fn load(data: Path) -> Ledger {
-  // It goes as far as the saved count, and as the highest number in the folder.
-  claim before saved_count.read(folder) { folder.bytes == data.bytes }
-  claim if succeeds {
-    any saved_count.read(_) returned count {
-      count.receipts <= result.receipts.size
-        and count.corrections <= result.corrected.size
-        and count.periods.size <= result.closed.size
-        and every at, name in count.periods { result.closed[at].name == name }
-    }
-  }
-
-  claim if succeeds {
-    any io.list_names(folder) returned names {
-      folder.bytes == ledger_folder(data).bytes and every name in names {
-        (file_number<Receipt>(name) else 0) <= result.receipts.size
-          and (file_number<Period>(name) else 0) <= result.closed.size
-          and (file_number<Correction>(name) else 0) <= result.corrected.size
-      }
-    }
-  }
-
-  // It counts each receipt up to there, just as it was read, and in its own place.
-  claim before ledger_files.read<Receipt>(folder, _) { folder.bytes == data.bytes }
-  claim if succeeds {
-    every at, counted in result.receipts {
-      any ledger_files.read<Receipt>(_, number) returned receipt {
-        number == at + 1 and receipt == counted
-      }
-    }
-  }
-
-  // The same goes for each period.
-  claim before ledger_files.read<Period>(folder, _) { folder.bytes == data.bytes }
-  claim if succeeds {
-    every at, closed in result.closed {
-      any ledger_files.read<Period>(_, number) returned period {
-        number == at + 1 and period == closed
-      }
-    }
-  }
-
-  // And for each correction.
-  claim before ledger_files.read<Correction>(folder, _) { folder.bytes == data.bytes }
-  claim if succeeds {
-    every at, made in result.corrected {
-      any ledger_files.read<Correction>(_, number) returned correction {
-        number == at + 1 and correction == made
-      }
-    }
-  }
-
-  claim never uses files except [files.read]
-
-  saved = saved_count.read(data)
-  names = io.list_names(ledger_folder(data)) catch e {
-    if saved.is_empty() or e.reason is not :missing { fail e }
-    fail Damaged {
-      file: if saved.receipts > 0 { file_name<Receipt>(1) } else { file_name<Period>(1) },
-      reason: "it's missing, with its whole folder",
-      lost_periods: saved.periods,
-    }
-  }
-
-  highest_receipt = names.filter_map(name => file_number<Receipt>(name)).max() else 0
-  highest_period = names.filter_map(name => file_number<Period>(name)).max() else 0
-  highest_correction = names.filter_map(name => file_number<Correction>(name)).max() else 0
-  var ledger = Ledger {}
-  {
-    read_receipts(data, edit ledger, max(highest_receipt, saved.receipts))
-    for number in 1..=max(highest_period, saved.periods.size) {
-      invariant ledger.closed.size == number - 1
-      invariant ledger.batches.size >= max(highest_receipt, saved.receipts)
-      invariant ledger.corrected.size == (ledger.closed.last()?.corrections else 0)
-      invariant every at, name in saved.periods {
-        if at < ledger.closed.size { ledger.closed[at].name == name }
-      }
-
-      read_period(data, edit ledger, saved.periods.get(number - 1))
-    }
-
-    read_corrections(data, edit ledger, max(highest_correction, saved.corrections))
-  } catch Damaged(damage) {
-    // Whichever file it met first, the office has to know of each period that may be paid twice.
-    fail Damaged { ..damage, lost_periods: missing_periods(names, saved.periods) }
-  }
-
-  ledger
-}
-
-// Returns those of the periods, given in the order of closing, that have no file of these names.
-fn missing_periods(file_names: [Text], closed: [periods.Name]) -> List<periods.Name> {
-  numbers = Set.of(file_names.filter_map(name => file_number<Period>(name)))
-  var missing = List<periods.Name>()
-  for at, name in closed {
-    if not numbers.has(at + 1) { missing.push(name) }
-  }
-
-  missing
-}
-
-// Adds the ledger's next period, which has to have the name that the count gives it, if any.
-fn read_period(data: Path, edit ledger: Ledger, counted_name: periods.Name?) {
-  // The corrections that were made after the last closing are still to come.
-  proved require ledger.corrected.size == (ledger.closed.last()?.corrections else 0)
-
-  claim if succeeds {
-    ledger.closed.last() is some(added)
-      and ledger.closed == old ledger.closed + [added]
-      and (counted_name is none or counted_name == added.name)
-      and ledger.corrected.size == added.corrections
-      and ledger.batches.size >= old ledger.batches.size
-  }
-
-  number = ledger.closed.size + 1
-  period = ledger_files.read<Period>(data, number)
-  if counted_name is some(name) and name != period.name {
-    fail Damaged { file: file_name<Period>(number), reason: "it isn't the period {name}" }
-  }
-
-  if not periods.can_follow(ledger.closed, period) {
-    fail Damaged { file: file_name<Period>(number), reason: "it overlaps an earlier period" }
-  }
-
-  // Its receipts and corrections have to be there, whatever the count and the listing said.
-  read_receipts(data, edit ledger, period.receipts)
-  read_corrections(data, edit ledger, period.corrections)
-  ledger.add_period(period)
-}
-
-// Makes the corrections that the ledger doesn't have yet, up to this number.
-fn read_corrections(data: Path, edit ledger: Ledger, last_number: Int) {
-  claim ledger.closed == old ledger.closed and ledger.batches.size >= old ledger.batches.size
-  claim if succeeds {
-    ledger.corrected.size == max(old ledger.corrected.size, last_number)
-  }
-
-  while ledger.corrected.size < last_number {
-    invariant ledger.batches.size >= old ledger.batches.size
-
-    number = ledger.corrected.size + 1
-    correction = ledger_files.read<Correction>(data, number)
-
-    // Its receipt has to be there too, even if that was saved while the folder was being listed.
-    read_receipts(data, edit ledger, correction.receipt)
-    _ = ledger.add_correction(correction) catch refusal {
-      fail Damaged { file: file_name<Correction>(number), reason: "{refusal}" }
-    }
-  }
-}
-
-// Counts the receipts that the ledger doesn't have yet, up to this number.
-fn read_receipts(data: Path, edit ledger: Ledger, last_number: Int) {
-  claim ledger.closed == old ledger.closed and ledger.corrected == old ledger.corrected
-  claim if succeeds {
-    ledger.batches.size == max(old ledger.batches.size, last_number)
-  }
-
-  while ledger.batches.size < last_number {
-    ledger.apply(ledger_files.read<Receipt>(data, ledger.next_number()))
-  }
 }

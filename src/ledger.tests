@@ -19,7 +19,7 @@ test "what was recorded is known after a restart" {
     expect record("data", receipt("north", "v2", ["a", "b", "c"])).stems.size == 1
   }
 
-  expect load("data").total() == Total { stems: 3, volume: 3 }
+  expect loading.load("data").total() == Total { stems: 3, volume: 3 }
 }
 
 test "machines that record the same stem at once, on a failing disk, save it once" {
@@ -29,7 +29,7 @@ test "machines that record the same stem at once, on a failing disk, save it onc
       some("{machine}")
     }))
 
-    ledger = load("data")
+    ledger = loading.load("data")
     for machine in saved.filter_map(name => name) {
       expect ledger.tally.counted.has(machine) and ledger.tally.counted.has("shared")
     }

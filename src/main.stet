@@ -15,6 +15,7 @@ import ./corrections
 import ./fleet
 import ./ledger { Books, Ledger }
 import ./ledger_files
+import ./loading
 import ./partial
 import ./periods
 import ./report
@@ -26,7 +27,7 @@ import ./worker
 // The other modules' claims are about these functions, so nothing may go around them. A stem is
 // only counted from a verified file, by way of a saved receipt.
 claim never uses ledger.record except [Collector.count]
-claim never uses Books.apply except [ledger.record, ledger.load]
+claim never uses Books.apply except [ledger.record, loading.load]
 
 // Each kind of ledger file is saved by one function.
 claim never uses ledger_files.save except [ledger.record, ledger.correct, ledger.close]
@@ -39,10 +40,10 @@ claim never uses saved_count.raise except [ledger.record, ledger.open, ledger.co
 claim never uses saved_count.save except [saved_count.raise]
 
 // A period is only closed by way of its saved file.
-claim never uses Ledger.add_period except [ledger.close, ledger.load]
+claim never uses Ledger.add_period except [ledger.close, loading.load]
 
 // A volume is only changed by way of a saved correction.
-claim never uses Ledger.add_correction except [ledger.correct, ledger.load]
+claim never uses Ledger.add_correction except [ledger.correct, loading.load]
 claim never uses Tally.correct except [Ledger.add_correction]
 
 // Bytes are only fetched and confirmed a piece at a time, and nothing else writes or removes a
@@ -186,7 +187,7 @@ fn close(data: Path, options: Close) -> u8 {
 }
 
 fn print_totals(data: Path, options: Totals) -> u8 {
-  books = ledger.load(data)
+  books = loading.load(data)
   period = options.period?.text()
   sheet = match options.grouping {
     none if period is none => report.totals(books.tally)
@@ -198,12 +199,12 @@ fn print_totals(data: Path, options: Totals) -> u8 {
 }
 
 fn print_periods(data: Path) -> u8 {
-  books = ledger.load(data)
+  books = loading.load(data)
   print_sheet(books, report.by_period(books.closed, breakdown.entries(books)))
 }
 
 fn print_stems(data: Path, options: Stems) -> u8 {
-  books = ledger.load(data)
+  books = loading.load(data)
   print_sheet(books, report.stems(breakdown.entries_in(books, options.period?.text())))
 }
 
