@@ -6,38 +6,38 @@ import ./tally { Total }
 
 pub data Entry { stem: read Stem, machine: Str, file: Str, period: Str }
 
-spec fn is_labeled(entry: Entry, books: Ledger, at: Int) -> Bool {
-  books.batches.get(at) is some(batch)
+spec fn is_labeled(entry: Entry, ledger: Ledger, at: Int) -> Bool {
+  ledger.batches.get(at) is some(batch)
     and entry.machine == batch.machine
     and entry.file == batch.file
-    and entry.period == periods.name_for(books.closed, at + 1)
+    and entry.period == periods.name_for(ledger.closed, at + 1)
 }
 
 // Returns an entry for each counted stem, in the order counted.
-pub fn entries(books: Ledger) -> List<Entry> {
+pub fn entries(ledger: Ledger) -> List<Entry> {
   // Each counted stem is there once, with its batch's machine, file and period.
-  claim result.size == books.tally.counted.size
-  claim every position, entry in result { entry.stem == books.tally.counted.value_at(position) }
+  claim result.size == ledger.tally.counted.size
+  claim every position, entry in result { entry.stem == ledger.tally.counted.value_at(position) }
   claim every position, entry in result {
-    any at, batch in books.batches {
-      start_of(books.batches, at) <= position < batch.end and is_labeled(entry, books, at)
+    any at, batch in ledger.batches {
+      start_of(ledger.batches, at) <= position < batch.end and is_labeled(entry, ledger, at)
     }
   }
 
   // They add up to the grand total, and none is in a period that the reports don't know.
-  claim result.size == books.tally.total.stems
-  claim result.sum(entry => entry.stem.volume) == books.tally.total.volume
+  claim result.size == ledger.tally.total.stems
+  claim result.sum(entry => entry.stem.volume) == ledger.tally.total.volume
   claim every entry in result {
-    entry.period == periods.open_name or any closed in books.closed { closed.name == entry.period }
+    entry.period == periods.open_name or any closed in ledger.closed { closed.name == entry.period }
   }
 
   var found = List<Entry>()
-  for at, batch in books.batches {
-    invariant found.size == start_of(books.batches, at)
+  for at, batch in ledger.batches {
+    invariant found.size == start_of(ledger.batches, at)
 
-    period = periods.name_for(books.closed, at + 1)
+    period = periods.name_for(ledger.closed, at + 1)
     for position in found.size..batch.end {
-      stem = books.tally.counted.value_at(position)
+      stem = ledger.tally.counted.value_at(position)
       found.push(Entry { stem, machine: batch.machine, file: batch.file, period })
     }
   }
@@ -60,20 +60,20 @@ pub proof fn closed_periods_stand(earlier: Ledger, later: Ledger, period: period
 }
 
 // Returns those of one period, or all of them if none is named.
-pub fn entries_in(books: Ledger, period: Str?) -> List<Entry> {
-  from books
+pub fn entries_in(ledger: Ledger, period: Str?) -> List<Entry> {
+  from ledger
 
   claim fails
     == (period is some(name)
       and name != periods.open_name
-      and every closed in books.closed { closed.name != name })
+      and every closed in ledger.closed { closed.name != name })
   claim if succeeds {
-    result == entries(books).filter(entry => period is none or period == entry.period)
+    result == entries(ledger).filter(entry => period is none or period == entry.period)
   }
 
-  name = period else return entries(books)
-  if not periods.is_known(books.closed, name) { fail periods.Refusal.unknown(name) }
-  entries(books).filter(entry => entry.period == name)
+  name = period else return entries(ledger)
+  if not periods.is_known(ledger.closed, name) { fail periods.Refusal.unknown(name) }
+  entries(ledger).filter(entry => entry.period == name)
 }
 
 pub fn total(entries: [Entry]) -> Total {

@@ -4,9 +4,10 @@ import semaphore
 import tasks
 import ./bookmark { Bookmark }
 import ./fleet
-import ./ledger { Books, Receipt }
+import ./ledger { Receipt }
 import ./partial
 import ./production
+import ./recording { Books }
 import ./service { ListedFile, Problem, Service, is_version_of }
 import ./tally { News, Total }
 import ./turns
@@ -341,7 +342,7 @@ fn Collector.finish(self, file: ListedFile, download: partial.Partial) {
 fn Collector.count(self, file: ListedFile, contents: [u8]) {
   // The receipt names this machine and file, and the version whose checksum these bytes have.
   proved require is_version_of(file.version, contents)
-  claim before ledger.record(data, recorded) {
+  claim before recording.record(data, recorded) {
     data.bytes == @data.bytes
       and recorded.machine == @machine
       and recorded.file == file.name
@@ -349,12 +350,12 @@ fn Collector.count(self, file: ListedFile, contents: [u8]) {
   }
 
   // The copy is saved first, since a file that has a receipt is never fetched again.
-  claim before ledger.record(_, _) { Collector.save_copy(_, _, _, contents) returned _ }
+  claim before recording.record(_, _) { Collector.save_copy(_, _, _, contents) returned _ }
 
   // The ledger gets the stems that were read from these bytes, and no others.
   claim before production.parse(parsed) { parsed == contents }
   claim before production.good_rows(parsed) { parsed == contents }
-  claim before ledger.record(_, recorded) {
+  claim before recording.record(_, recorded) {
     if recorded.rejection is none {
       last production.parse(_) returned parsed and recorded.stems == parsed
     } else {
@@ -365,18 +366,18 @@ fn Collector.count(self, file: ListedFile, contents: [u8]) {
     }
   }
 
-  claim if succeeds { ledger.record returned _ }
+  claim if succeeds { recording.record returned _ }
 
   receipt = Receipt { machine: @machine, file: file.name, version: file.version }
   stems = production.parse(contents) catch e {
     @save_copy("rejected", file, contents)
     good_rows = production.good_rows(contents)
-    _ = ledger.record(@data, Receipt { ..receipt, rejection: e.reason, good_rows })
+    _ = recording.record(@data, Receipt { ..receipt, rejection: e.reason, good_rows })
     return Log.line("{@machine}: rejected {file.name}: {e.reason}")
   }
 
   @save_copy("files", file, contents)
-  news = ledger.record(@data, Receipt { ..receipt, stems })
+  news = recording.record(@data, Receipt { ..receipt, stems })
   @log_news(file.name, news)
 }
 

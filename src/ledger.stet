@@ -1,17 +1,13 @@
-// The saved record of what has been counted: a numbered receipt in DATA/ledger for each version of
-// each file. One atomic save both marks a file as done and counts its stems, so no crash can leave
-// one without the other. The totals aren't saved, but added up from the receipts at each start.
-import io
+// What has been counted, corrected and closed, as it's held in memory. It's never saved as a whole.
+// `loading` builds it from the files in DATA/ledger, and `recording`, `correcting` and `closing`
+// each add one kind of file there.
 import json { Json }
-import semaphore
 import ./corrections { Change, Correction }
-import ./ledger_files { Overtaken, ledger_folder }
-import ./loading
 import ./periods { Period }
 import ./production { Stem, StemVolume }
-import ./saved_count { Count, count_of }
 import ./tally { News, Tally, Total, first_reading }
 
+// There's one for each version of a file that was collected.
 pub data Receipt {
   machine: Text,
   file: Text,
@@ -132,6 +128,11 @@ pub spec fn grows_from(later: Ledger, earlier: Ledger) -> Bool {
     }
 }
 
+// The later one has this period added, and is otherwise the same.
+pub spec fn differs_by_period(later: Ledger, earlier: Ledger, period: Period) -> Bool {
+  identical(later, Ledger { ..earlier, closed: earlier.closed + [period] })
+}
+
 spec fn is_replaced(receipts: [Receipt], at: Int) -> Bool {
   any later in at + 1..receipts.size {
     receipts[later].machine == receipts[at].machine and receipts[later].file == receipts[at].file
@@ -151,11 +152,6 @@ spec fn with_volume(reading: Stem?, volume: StemVolume?) -> Stem? {
 pub spec fn start_of(batches: [Batch], at: Int) -> Int { batches.get(at - 1)?.end else 0 }
 
 spec fn stems_of(receipts: [Receipt]) -> [Stem] { receipts.flat_map(receipt => receipt.stems) }
-
-// The ledger that a worker's tasks share. Only one may record at a time, since a save lets
-// the others run.
-pub shared port Books = Ledger { has, outcome, total, news, rows_to_keep, next_number, apply }
-pub shared port RecordingLock = semaphore.Semaphore
 
 pub fn Ledger.new() -> Ledger { Ledger {} }
 
@@ -262,7 +258,7 @@ internal fn Ledger.add_period(edit self, period: Period) {
 }
 
 // The number of the receipt that counted this stem.
-fn Ledger.receipt_of(self, id: Text) -> Size {
+internal fn Ledger.receipt_of(self, id: Text) -> Size {
   claim fails == not @tally.counted.has(id)
   claim if succeeds {
     1 <= result <= @batches.size
@@ -274,7 +270,7 @@ fn Ledger.receipt_of(self, id: Text) -> Size {
   @batches.partition_point(batch => batch.end <= position) + 1
 }
 
-spec fn Ledger.can_correct(self, correction: Correction) -> Bool {
+internal spec fn Ledger.can_correct(self, correction: Correction) -> Bool {
   position = @tally.counted.position(correction.stem) else return false
   @tally.counted.value_at(position).volume == correction.volume
     or every period in @closed { start_of(@batches, period.receipts) <= position }
@@ -308,220 +304,4 @@ internal fn Ledger.add_correction(edit self, correction: Correction) -> Change {
   @tally.correct(correction.stem, correction.volume)
   @corrected.push(correction)
   Change { stem: correction.stem, old_volume, new_volume: correction.volume }
-}
-
-// Gives a counted stem another volume. Both are read as a production file's cells are, but only
-// after the ledger, since damage comes first.
-pub fn correct(data: Path, stem_cell: Str, volume_cell: Str) -> Change {
-  // It saves one correction: the next, with the stem and volume that were asked for.
-  claim before loading.load_synced(folder) { folder.bytes == data.bytes }
-  claim ledger_files.save.calls.size <= 1
-  claim before ledger_files.save<Correction>(folder, number, saved) {
-    folder.bytes == data.bytes
-      and last loading.load_synced returned loaded
-      and number == loaded.corrected.size + 1
-      and loaded.can_correct(saved)
-      and last production.read_label(stem_cell, _) returned stem
-      and saved.stem == stem
-      and last production.read_volume(volume_cell) returned some(volume)
-      and saved.volume == volume
-  }
-
-  // It first makes sure that no period has been closed since it loaded the ledger.
-  claim before ledger_files.is_saved<Period>(folder, number) {
-    folder.bytes == data.bytes
-      and last loading.load_synced returned loaded
-      and number == loaded.closed.size + 1
-  }
-
-  claim before ledger_files.save<Correction>(_, _, _) {
-    last ledger_files.is_saved<Period> returned false
-  }
-
-  // It only returns once the correction is saved, and it tells of the volume that this replaced.
-  claim if succeeds {
-    last loading.load_synced returned loaded
-      and last ledger_files.save<Correction>(_, _, saved) returned _
-      and result.stem == saved.stem
-      and result.new_volume == saved.volume
-      and loaded.tally.counted.get(saved.stem)?.volume == result.old_volume
-  }
-
-  // The saved count is raised to cover the correction, but only once that's safely saved.
-  claim if succeeds { saved_count.raise returned _ }
-  claim before saved_count.raise(folder, count) {
-    folder.bytes == data.bytes
-      and last loading.load_synced returned loaded
-      and last ledger_files.save<Correction>(_, number, _) returned _
-      and count.corrections == number
-      and count.receipts == loaded.receipts.size
-      and count.periods.size == loaded.closed.size
-  }
-
-  // One that's refused saves nothing.
-  claim if fails corrections.Refusal(_) {
-    ledger_files.save never called and saved_count.raise never called
-  }
-
-  var ledger = loading.load_synced(data)
-  stem = production.read_label(stem_cell, "stem") catch _ {
-    fail corrections.Refusal.bad_stem(stem_cell)
-  }
-
-  volume = production.read_volume(volume_cell) else fail corrections.Refusal.bad_volume(volume_cell)
-  correction = Correction { stem, volume, receipt: ledger.receipt_of(stem) }
-  change = ledger.add_correction(correction)
-  ledger_files.with_lock(data, () => {
-    if ledger_files.is_saved<Period>(data, ledger.closed.size + 1) { fail Overtaken.correcting }
-
-    ledger_files.save(
-      data, ledger.corrected.size, correction,
-    ) catch io.Error { reason: :exists, .. } {
-      fail Overtaken.correcting
-    }
-  })
-
-  saved_count.raise(data, count_of(ledger))
-  change
-}
-
-// Closes a period with all of the open stems, and returns the ledger as it then is. Receipts that
-// the worker saves meanwhile stay open.
-pub fn close(data: Path, name: periods.Name) -> Ledger {
-  // It saves one period: the next, with a new name, and with every receipt that's safely there.
-  claim before loading.load_synced(folder) { folder.bytes == data.bytes }
-  claim ledger_files.save.calls.size <= 1
-  claim before ledger_files.save<Period>(folder, number, saved) {
-    folder.bytes == data.bytes
-      and last loading.load_synced returned loaded
-      and number == loaded.closed.size + 1
-      and saved.name == name
-      and saved.receipts == loaded.receipts.size
-      and saved.corrections == loaded.corrected.size
-      and every earlier in loaded.closed { earlier.name != name }
-  }
-
-  // It first makes sure that no correction has been made since it loaded the ledger.
-  claim before ledger_files.is_saved<Correction>(folder, number) {
-    folder.bytes == data.bytes
-      and last loading.load_synced returned loaded
-      and number == loaded.corrected.size + 1
-  }
-
-  claim before ledger_files.save<Period>(_, _, _) {
-    last ledger_files.is_saved<Correction> returned false
-  }
-
-  // It only returns once the period is saved, and what it returns has just that added.
-  claim if succeeds {
-    last loading.load_synced returned loaded
-      and last ledger_files.save<Period>(_, _, saved) returned _
-      and identical(result, Ledger { ..loaded, closed: loaded.closed + [saved] })
-  }
-
-  // The saved count is raised to cover the period, but only once that's safely saved.
-  claim before saved_count.raise(folder, _) {
-    folder.bytes == data.bytes and ledger_files.save<Period> returned _
-  }
-
-  claim if succeeds {
-    last saved_count.raise(_, count) returned _ and count == count_of(result)
-  }
-
-  // It only refuses a name that's taken, and then it saves nothing.
-  claim if fails periods.Refusal(_) {
-    ledger_files.save never called
-      and last loading.load_synced returned loaded
-      and any earlier in loaded.closed { earlier.name == name }
-  }
-
-  var ledger = loading.load_synced(data)
-  period = Period { name, receipts: ledger.batches.size, corrections: ledger.corrected.size }
-  if not periods.can_follow(ledger.closed, period) { fail periods.Refusal.already_closed(name) }
-  ledger_files.with_lock(data, () => {
-    if ledger_files.is_saved<Correction>(data, ledger.corrected.size + 1) { fail Overtaken.closing }
-
-    ledger_files.save(data, ledger.closed.size + 1, period) catch io.Error { reason: :exists, .. } {
-      fail Overtaken.closing
-    }
-  })
-
-  ledger.add_period(period)
-  saved_count.raise(data, count_of(ledger))
-  ledger
-}
-
-// Saves the receipt, without the stems and good rows that earlier ones have, and then counts it.
-pub fn record(data: Path, receipt: Receipt) -> News {
-  // A stem is only taken as counted once its receipt is safely saved.
-  claim before Books.apply(applied) {
-    last ledger_files.save<Receipt>(_, _, saved) returned _ and saved == applied
-  }
-
-  // What's saved is this receipt, with all of its news, under the ledger's next number.
-  claim before Books.news(stems) { stems == receipt.stems }
-  claim before ledger_files.save<Receipt>(folder, number, saved) {
-    folder.bytes == data.bytes
-      and last Books.next_number returned next
-      and number == next
-      and last Books.news(_) returned news
-      and last Books.rows_to_keep(receipt) returned good_rows
-      and saved == Receipt { ..receipt, stems: news.stems, good_rows }
-  }
-
-  // It only returns once the receipt is saved and counted, and it does each of those once.
-  claim if succeeds { ledger_files.save<Receipt> returned _ and Books.apply called }
-  claim ledger_files.save.calls.size <= 1 and Books.apply.calls.size <= 1
-
-  // The saved count is raised to this receipt's number, but only once that's safely saved.
-  claim if succeeds { saved_count.raise returned _ }
-  claim before saved_count.raise(folder, count) {
-    folder.bytes == data.bytes
-      and last ledger_files.save<Receipt>(_, number, _) returned _
-      and count.receipts == number
-      and count.periods.is_empty()
-      and count.corrections == 0
-  }
-
-  semaphore.with_permit(RecordingLock, () => {
-    news = Books.news(receipt.stems)
-    trimmed = Receipt { ..receipt, stems: news.stems, good_rows: Books.rows_to_keep(receipt) }
-    number = Books.next_number()
-    ledger_files.save(data, number, trimmed)
-    Books.apply(trimmed)
-    saved_count.raise(data, Count { receipts: number })
-    news
-  })
-}
-
-// Opens the ledger for the worker, which has to hold the folder's lock.
-pub fn open(data: Path) -> Ledger {
-  claim before loading.load_synced(folder) { folder.bytes == data.bytes }
-  claim if succeeds {
-    last loading.load_synced returned loaded and identical(result, loaded)
-  }
-
-  // The saved count catches up with the ledger, and isn't touched if that can't be loaded.
-  claim before saved_count.read(folder) { folder.bytes == data.bytes }
-  claim before saved_count.raise(folder, count) {
-    folder.bytes == data.bytes
-      and last loading.load_synced returned loaded
-      and count == count_of(loaded)
-  }
-
-  claim if succeeds {
-    saved_count.raise returned _ or any saved_count.read(_) returned count {
-      count.receipts >= result.receipts.size
-        and count.periods.size >= result.closed.size
-        and count.corrections >= result.corrected.size
-    }
-  }
-
-  // A lost folder isn't made again, since an empty one would be in the way of its backup.
-  saved = saved_count.read(data)
-  if saved.is_empty() { io.make_folders(ledger_folder(data)) }
-
-  ledger = loading.load_synced(data)
-  if not saved.covers(count_of(ledger)) { saved_count.raise(data, count_of(ledger)) }
-  ledger
 }

@@ -10,14 +10,17 @@ import io
 import settings
 import ./bookmark { Bookmark }
 import ./breakdown
+import ./closing
 import ./collector { Collector }
+import ./correcting
 import ./corrections
 import ./fleet
-import ./ledger { Books, Ledger }
+import ./ledger { Ledger }
 import ./ledger_files
 import ./loading
 import ./partial
 import ./periods
+import ./recording { Books }
 import ./report
 import ./saved_count
 import ./service
@@ -26,24 +29,29 @@ import ./worker
 
 // The other modules' claims are about these functions, so nothing may go around them. A stem is
 // only counted from a verified file, by way of a saved receipt.
-claim never uses ledger.record except [Collector.count]
-claim never uses Books.apply except [ledger.record, loading.load]
+claim never uses recording.record except [Collector.count]
+claim never uses Books.apply except [recording.record, loading.load]
 
 // Each kind of ledger file is saved by one function.
-claim never uses ledger_files.save except [ledger.record, ledger.correct, ledger.close]
-claim before ledger_files.save<ledger.Receipt>(_, _, _) inside ledger.record { true }
-claim before ledger_files.save<corrections.Correction>(_, _, _) inside ledger.correct { true }
-claim before ledger_files.save<periods.Period>(_, _, _) inside ledger.close { true }
+claim never uses ledger_files.save except [recording.record, correcting.correct, closing.close]
+claim before ledger_files.save<ledger.Receipt>(_, _, _) inside recording.record { true }
+claim before ledger_files.save<corrections.Correction>(_, _, _) inside correcting.correct { true }
+claim before ledger_files.save<periods.Period>(_, _, _) inside closing.close { true }
 
-claim never uses saved_count.raise except [ledger.record, ledger.open, ledger.correct, ledger.close]
+claim never uses saved_count.raise except [
+  recording.record,
+  recording.open,
+  correcting.correct,
+  closing.close,
+]
 
 claim never uses saved_count.save except [saved_count.raise]
 
 // A period is only closed by way of its saved file.
-claim never uses Ledger.add_period except [ledger.close, loading.load]
+claim never uses Ledger.add_period except [closing.close, loading.load]
 
 // A volume is only changed by way of a saved correction.
-claim never uses Ledger.add_correction except [ledger.correct, loading.load]
+claim never uses Ledger.add_correction except [correcting.correct, loading.load]
 claim never uses Tally.correct except [Ledger.add_correction]
 
 // Bytes are only fetched and confirmed a piece at a time, and nothing else writes or removes a
@@ -152,11 +160,11 @@ fn sync(data: Path, options: Sync) -> u8 {
   }
 }
 
-fn print_sheet(books: Ledger, sheet: Str) -> u8 {
-  for (machine, name), file in books.files {
+fn print_sheet(ledger: Ledger, sheet: Str) -> u8 {
+  for (machine, name), file in ledger.files {
     if file.rejection is some(reason) { Log.line("{machine}: {name} isn't counted: {reason}") }
 
-    missing = books.left_uncounted(machine, name)
+    missing = ledger.left_uncounted(machine, name)
     if missing.first() is some(earliest) {
       loss: LogLine = "leaving {missing.size} of its stems uncounted, starting with {earliest.id}"
       Log.line("{machine}: {name} was rejected and replaced, {loss}")
@@ -169,43 +177,43 @@ fn print_sheet(books: Ledger, sheet: Str) -> u8 {
 
 fn correct(data: Path, options: Correct) -> u8 {
   // Nothing is printed until the correction is safely saved.
-  claim before io.write_stdout(_) { ledger.correct returned _ }
+  claim before io.write_stdout(_) { correcting.correct returned _ }
 
-  change = ledger.correct(data, options.stem.text(), options.volume.text())
+  change = correcting.correct(data, options.stem.text(), options.volume.text())
   io.write_stdout(report.correction(change))
   0
 }
 
 fn close(data: Path, options: Close) -> u8 {
   // Nothing is printed until the period is safely saved.
-  claim before io.write_stdout(_) { ledger.close returned _ }
+  claim before io.write_stdout(_) { closing.close returned _ }
 
   name =
     periods.Name.of(options.period.text()) else fail periods.Refusal.bad_name(options.period.text())
-  books = ledger.close(data, name)
-  print_sheet(books, report.by_machine(breakdown.entries_in(books, name)))
+  ledger = closing.close(data, name)
+  print_sheet(ledger, report.by_machine(breakdown.entries_in(ledger, name)))
 }
 
 fn print_totals(data: Path, options: Totals) -> u8 {
-  books = loading.load(data)
+  ledger = loading.load(data)
   period = options.period?.text()
   sheet = match options.grouping {
-    none if period is none => report.totals(books.tally)
-    none => report.by_species(breakdown.entries_in(books, period))
-    some(:machine) => report.by_machine(breakdown.entries_in(books, period))
+    none if period is none => report.totals(ledger.tally)
+    none => report.by_species(breakdown.entries_in(ledger, period))
+    some(:machine) => report.by_machine(breakdown.entries_in(ledger, period))
   }
 
-  print_sheet(books, sheet)
+  print_sheet(ledger, sheet)
 }
 
 fn print_periods(data: Path) -> u8 {
-  books = loading.load(data)
-  print_sheet(books, report.by_period(books.closed, breakdown.entries(books)))
+  ledger = loading.load(data)
+  print_sheet(ledger, report.by_period(ledger.closed, breakdown.entries(ledger)))
 }
 
 fn print_stems(data: Path, options: Stems) -> u8 {
-  books = loading.load(data)
-  print_sheet(books, report.stems(breakdown.entries_in(books, options.period?.text())))
+  ledger = loading.load(data)
+  print_sheet(ledger, report.stems(breakdown.entries_in(ledger, options.period?.text())))
 }
 
 fn main() -> u8 {

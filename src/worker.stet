@@ -5,7 +5,7 @@ import semaphore
 import sockets
 import tasks
 import ./collector { Collector, DownloadSlots, Listing, Stopped }
-import ./ledger { Books, RecordingLock }
+import ./recording { Books, RecordingLock }
 import ./retries { Retries }
 import ./service { Service }
 
@@ -29,7 +29,7 @@ pub fn run(data: Path, take collectors: List<Collector>, slots: Size, schedule: 
   io.make_folders(data)
   _lock = io.lock("{data}/", 0s) catch io.Error { reason: :busy, .. } { fail AlreadyRunning {} }
 
-  with Books = ledger.open(data),
+  with Books = recording.open(data),
       RecordingLock = semaphore.Semaphore.new(1),
       DownloadSlots = semaphore.Semaphore.new(slots) {
     (results, signal) = sockets.until_signal([:term, :int, :hup], time_to_stop, () => {

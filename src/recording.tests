@@ -1,5 +1,7 @@
 import system { FakeDisk }
 import tasks
+import ./production { Stem }
+import ./tally { Total }
 
 with Fs, Disk, FileInfo, FileControl = FakeDisk.new()
 
