@@ -5,12 +5,13 @@ import tasks
 import ./bookmark { Bookmark }
 import ./fleet
 import ./ledger { Receipt }
+import ./listings { Listing }
 import ./partial
 import ./production
 import ./recording { Books }
 import ./service { ListedFile, Problem, Service, is_version_of }
 import ./tally { News, Total }
-import ./turns
+import ./turns { Turn }
 
 // A machine holds a slot for one request, unless it's catching up with a file, and then goes to the
 // back of the line. A visit's first listing needs none, so a machine that's out of reach never
@@ -19,22 +20,16 @@ pub shared port DownloadSlots = semaphore.Semaphore
 
 pub type Collector { data: Path, pub readonly machine: Text, service: Service, max_file_size: Size }
 
-// A machine's latest listing.
-pub type Listing {
-  pub readonly files: List<ListedFile> = [],
-  wanted: Map<Text, ListedFile> = Map(),  // by name, those that had no receipt
-  arrived: MonotonicTime = MonotonicTime.distant_past(),
-  took: Duration = 0s,
-}
-
-pub fn Listing.new() -> Listing { Listing {} }
-
 // How one attempt to collect all of a machine's files went.
 pub data Visit {
   has_failed_machine: Bool = false,  // It couldn't be reached or listed, which ended the visit.
+
+  // A file in its last listing still has no receipt. A visit that's cut short can't tell that, so
+  // there it means that a file had already failed, or had changed as it waited.
   has_failed_file: Bool = false,
-  wanted: Set<ListedFile>? = none,    // the files with no receipt, if it could be listed
-  advanced: Set<ListedFile> = Set(),  // those that it saved new bytes of
+
+  wanted_at_first: Set<ListedFile>? = none,  // those in its first listing that had no receipt
+  advanced: Set<ListedFile> = Set(),         // the versions that it saved new bytes of
 }
 
 pub fn Visit.is_complete(self) -> Bool { not @has_failed_machine and not @has_failed_file }
@@ -62,7 +57,7 @@ fn Collector.partial_folder(self) -> Path { "{@data}/partial/{@machine}" }
 // Trouble with the machine is logged and returned. It only fails for trouble at the office,
 // or a stop. A stop ends the waits for the network, but never work on the disk.
 // Each time that the machine is listed, that replaces `listing`, however the visit ends.
-pub fn Collector.visit(self, edit listing: Listing) -> Visit {
+pub fn Collector.visit(self, edit listing: Frozen<Listing>) -> Visit {
   // A visit is only called complete if each file in its last listing has a receipt.
   claim if succeeds and result.is_complete() {
     last Service.list_files(_, _) returned files
@@ -70,41 +65,48 @@ pub fn Collector.visit(self, edit listing: Listing) -> Visit {
       and every file in files { Books.has(@machine, file.name, file.version) returned true }
   }
 
-  if not @list(edit listing, forever) {
+  listing = @list(forever) else {
     if is_stopping() { fail Stopped {} }
     return Visit { has_failed_machine: true }
   }
 
   wanted = listing.wanted.values()
   var queue = tasks.uncanceled(forever, () => bookmark.load(@partial_folder()).queue(wanted))
-  var visit = Visit { wanted: Set.of(wanted) }
+  var visit = Visit { wanted_at_first: Set.of(wanted) }, has_had_setback = false
   for at in 0..queue.size {
     invariant last Service.list_files(_, _) returned files and listing.files == files
 
     // An earlier file may have had the machine listed again.
-    var file = copy (listing.wanted.get(queue[at].name) else continue)
-    @collect(edit file, edit listing, edit visit) catch Problem(problem) {
-      if problem is :link(_) {
-        queue[at] = file
-        place = Bookmark.new(queue, at, got_bytes: visit.advanced.has(file))
-        tasks.uncanceled(forever, () => place.save(@partial_folder()))
-      }
+    file = listing.wanted.get(queue[at].name) else continue
+    (turn, trouble) = @take_turn(file, listing)
+    listing = turn.listing
+    visit.advanced.add_all(turn.advanced)
+    if turn.has_tried_to_catch_up() { has_had_setback = true }
 
-      if is_stopping() { fail Stopped {} }
-      Log.line("{@machine}: can't get {file.name}: {problem}")
-      if problem is :link(_) { return Visit { ..visit, has_failed_machine: true } }
-      visit.has_failed_file = true
+    problem = trouble else continue
+    if problem is :link(_) {
+      queue[at] = turn.file
+      place = Bookmark.new(queue, at, got_bytes: turn.advanced.has(turn.file))
+      tasks.uncanceled(forever, () => place.save(@partial_folder()))
     }
+
+    if is_stopping() { fail Stopped {} }
+    Log.line("{@machine}: can't get {turn.file.name}: {problem}")
+    if problem is :link(_) {
+      return Visit { ..visit, has_failed_machine: true, has_failed_file: has_had_setback }
+    }
+
+    has_had_setback = true
   }
 
   // A later listing may have left out a file that failed, or have news of one that's had its turn.
   Visit { ..visit, has_failed_file: not @uncollected(listing.files).is_empty() }
 }
 
-// Replaces the listing, and throws away the partial copies that it doesn't call for. Returns false
-// if the machine can't be listed.
-fn Collector.list(self, edit listing: Listing, time_limit: Duration) -> Bool {
-  claim if succeeds and result {
+// Lists the machine, and throws away the partial copies that this doesn't call for. Returns none if
+// it can't be listed.
+fn Collector.list(self, time_limit: Duration) -> Frozen<Listing>? {
+  claim if succeeds and result is some(listing) {
     last Service.list_files(_, _) returned files and listing.files == files
   }
 
@@ -118,7 +120,7 @@ fn Collector.list(self, edit listing: Listing, time_limit: Duration) -> Bool {
   began = Clock.monotonic()
   files = @service.list_files(time_limit) catch problem {
     if not is_stopping() { Log.line("{@machine}: can't list its files: {problem}") }
-    return false
+    return none
   }
 
   wanted = @uncollected(files)
@@ -128,14 +130,8 @@ fn Collector.list(self, edit listing: Listing, time_limit: Duration) -> Bool {
   })
 
   arrived = Clock.monotonic()
-  listing = Listing {
-    files,
-    wanted: Map.of(wanted, file => (file.name, file)),
-    arrived,
-    took: arrived - began,
-  }
-
-  true
+  by_name = Map.of(wanted, file => (file.name, file))
+  Frozen.of(Listing { files, wanted: by_name, arrived, took: arrived - began })
 }
 
 // Logs each of these files that was rejected. Returns true only if all of them were counted.
@@ -164,48 +160,92 @@ fn Collector.uncollected(self, listed: [ListedFile]) -> List<ListedFile> {
   listed.filter(file => not Books.has(@machine, file.name, file.version))
 }
 
-// If it catches up with a newer version, that replaces `file`.
-fn Collector.collect(self, edit file: ListedFile, edit listing: Listing, edit visit: Visit) {
-  // It only returns once the file has a receipt.
-  claim if succeeds { Collector.count(_, file, _) returned _ }
+// Returns the turn as it ended, and the problem that cut it short, if any.
+fn Collector.take_turn(self, file: ListedFile, listing: Frozen<Listing>) -> (Turn, Problem?) {
+  var turn = Turn.new(file, listing)
+  @collect(edit turn) catch Problem(problem) { return (turn, problem) }
+  (turn, none)
+}
 
-  // Unless the link broke, the listing is still the machine's last.
+fn Collector.collect(self, edit turn: Turn) {
+  // It only returns once the file has a receipt.
+  claim if succeeds { Collector.count(_, turn.file, _) returned _ }
+
+  // Unless the link broke, the turn's listing is still the machine's last.
   claim if succeeds or (fails Problem(problem) and problem is not :link(_)) {
-    (Service.list_files never called and listing.files == old listing.files)
-      or (last Service.list_files(_, _) returned files and listing.files == files)
+    is_latest(turn.listing, old turn.listing)
   }
 
   // A file that keeps changing can't keep the visit from ending.
-  claim Collector.catch_up.calls.size <= 1
+  claim Collector.list.calls.size <= 2
 
-  var download = @begin(file), fetching = 0s, has_caught_up = false
-  while download.confirmed < file.size {
-    invariant download.version == file.version and file.size <= @max_file_size
-    invariant Collector.catch_up.calls.size == if has_caught_up { 1 } else { 0 }
-    invariant (Service.list_files never called and listing.files == old listing.files)
-      or (last Service.list_files(_, _) returned files and listing.files == files)
+  var download = @begin(turn.file)
+  while download.confirmed < turn.file.size {
+    invariant download.version == turn.file.version and turn.file.size <= @max_file_size
+    invariant Collector.list.calls.size + turn.stage.tries_left <= 2
+    invariant is_latest(turn.listing, old turn.listing)
 
     semaphore.with_permit(DownloadSlots, () => {
-      began = Clock.monotonic()
-      @fetch_piece(file, edit download, edit visit) catch Problem(:changed) {
-        waited = began - listing.arrived - fetching
-        if has_caught_up or not turns.may_catch_up(waited, busy: listing.took + fetching) {
-          fail Problem.changed
-        }
-
-        // If the link breaks, the change still has to count toward giving up.
-        visit.has_failed_file = true
-        has_caught_up = true
-        download = @catch_up(edit file, edit listing, edit visit, waited)
-      }
-
-      fetching += Clock.monotonic() - began
+      @use_slot(edit turn, edit download)
     }) catch tasks.CancelReason(_) {
       fail cut_by_stop
     }
   }
 
-  tasks.uncanceled(forever, () => @finish(file, download))
+  tasks.uncanceled(forever, () => @finish(turn.file, download))
+}
+
+// Whether `listing` has the machine's last answer, or the earlier one if it hasn't been asked
+// since.
+spec fn is_latest(listing: Listing, earlier: Listing) -> Bool {
+  (Service.list_files never called and listing.files == earlier.files)
+    or (last Service.list_files(_, _) returned files and listing.files == files)
+}
+
+// Makes one request, or several if the file is catching up. The caller holds a slot throughout.
+fn Collector.use_slot(self, edit turn: Turn, edit download: partial.Partial) {
+  proved require download.version == turn.file.version
+  proved require download.confirmed < turn.file.size <= @max_file_size
+
+  claim if succeeds {
+    download.version == turn.file.version and turn.file.size <= @max_file_size
+  }
+
+  claim if succeeds or (fails Problem(problem) and problem is not :link(_)) {
+    is_latest(turn.listing, old turn.listing)
+  }
+
+  // Each listing uses up one of the turn's tries.
+  claim Collector.list.calls.size <= old turn.stage.tries_left
+  claim if succeeds {
+    Collector.list.calls.size + turn.stage.tries_left <= old turn.stage.tries_left
+  }
+
+  loop {
+    invariant download.version == turn.file.version
+    invariant download.confirmed < turn.file.size <= @max_file_size
+    invariant Collector.list.calls.size + turn.stage.tries_left <= old turn.stage.tries_left
+    invariant is_latest(turn.listing, old turn.listing)
+
+    began = Clock.monotonic()
+    had = download.confirmed
+    trouble = @fetch_piece(turn.file, edit download)
+    if download.confirmed > had { turn.note_new_bytes() }
+
+    match trouble {
+      none => turn.note_request(took: Clock.monotonic() - began)
+      some(:changed) => {
+        if not turn.begin_try(began) { fail Problem.changed }
+        time_limit = turn.listing_time_limit()
+        listing = @list(time_limit) else fail Problem.link("it couldn't be listed again")
+        turn.follow(listing)
+        download = @begin(turn.file)
+      }
+      some(problem) => fail problem
+    }
+
+    if not turn.keeps_slot(Clock.monotonic(), download.confirmed) { return turn.leave_slot() }
+  }
 }
 
 fn Collector.begin(self, file: ListedFile) -> partial.Partial {
@@ -223,66 +263,8 @@ fn Collector.begin(self, file: ListedFile) -> partial.Partial {
   tasks.uncanceled(forever, () => partial.open(@partial_folder(), file.version))
 }
 
-// Fetches the latest version of a file that changed as it waited, for as long as its turn lasts.
-// The caller holds a slot throughout, or the file could change again while it stood in line.
-fn Collector.catch_up(
-  self,
-  edit file: ListedFile,
-  edit listing: Listing,
-  edit visit: Visit,
-  waited: Duration,
-) -> partial.Partial {
-  claim if succeeds {
-    result.version == file.version and file.size <= @max_file_size
-  }
-
-  claim if succeeds or (fails Problem(problem) and problem is not :link(_)) {
-    last Service.list_files(_, _) returned files and listing.files == files
-  }
-
-  claim Collector.begin_latest.calls.size <= 2
-
-  var download = @begin_latest(edit file, edit listing), has_restarted = false
-  while download.confirmed < file.size {
-    invariant download.version == file.version and file.size <= @max_file_size
-    invariant Collector.begin_latest.calls.size == if has_restarted { 2 } else { 1 }
-    invariant last Service.list_files(_, _) returned files and listing.files == files
-
-    held = Clock.monotonic() - listing.arrived
-    if not turns.keeps_slot(held, waited, download.confirmed, file.size) { break }
-    @fetch_piece(file, edit download, edit visit) catch Problem(:changed) {
-      // Each turn may happen to come just before a change. Just after one, the file has longest.
-      if has_restarted { fail Problem.changed }
-      has_restarted = true
-      download = @begin_latest(edit file, edit listing)
-    }
-  }
-
-  download
-}
-
-fn Collector.begin_latest(self, edit file: ListedFile, edit listing: Listing) -> partial.Partial {
-  claim if succeeds {
-    result.version == file.version and file.size <= @max_file_size
-  }
-
-  // Others may be waiting for the slot, so this listing doesn't get as long as a first one.
-  time_limit = listing.took + turns.shortest_turn
-  if not @list(edit listing, time_limit) { fail Problem.link("it couldn't be listed again") }
-
-  latest = listing.wanted.get(file.name) else fail Problem.changed
-  if latest == file { fail Problem.changed }  // It would only be refused again.
-
-  file = copy latest
-  @begin(file)
-}
-
-fn Collector.fetch_piece(
-  self,
-  file: ListedFile,
-  edit download: partial.Partial,
-  edit visit: Visit,
-) {
+// Returns any trouble with the machine, which may have come after some bytes.
+fn Collector.fetch_piece(self, file: ListedFile, edit download: partial.Partial) -> Problem? {
   proved require download.version == file.version and download.confirmed < file.size
   proved require file.size <= @max_file_size
 
@@ -305,15 +287,14 @@ fn Collector.fetch_piece(
   }
 
   // Trouble with the machine only ends a download that still lacks bytes.
-  claim if fails Problem(_) { download.confirmed < file.size }
+  claim if succeeds and result is not none { download.confirmed < file.size }
 
   piece = @service.fetch(file, download.confirmed)
   if not piece.bytes.is_empty() {
     tasks.uncanceled(forever, () => download.append(piece.bytes))
-    visit.advanced.add(file)
   }
 
-  if piece.problem is some(problem) and download.confirmed < file.size { fail problem }
+  if download.confirmed < file.size { piece.problem } else { none }
 }
 
 fn Collector.finish(self, file: ListedFile, download: partial.Partial) {

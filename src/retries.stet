@@ -32,7 +32,7 @@ pub fn Retries.note(edit self, visit: Visit) {
   if visit.has_failed_machine { @machine_failures += 1 }
   if visit.has_failed_file { @file_failures += 1 }
 
-  if visit.wanted is some(wanted) { @note_listing(wanted) }
+  if visit.wanted_at_first is some(wanted) { @note_listing(wanted) }
   if @backlog.has_any(visit.advanced) { @changes = 0 }
 }
 

@@ -10,12 +10,12 @@ fn files(names: Str) -> Set<ListedFile> {
 }
 
 fn cut_off_in(advanced: Str, wanted: Str) -> Visit {
-  Visit { has_failed_machine: true, wanted: files(wanted), advanced: files(advanced) }
+  Visit { has_failed_machine: true, wanted_at_first: files(wanted), advanced: files(advanced) }
 }
 
 const silent = Visit { has_failed_machine: true }
 const cut_off = cut_off_in("a", "a")
-const garbled = Visit { has_failed_file: true, wanted: files("a"), advanced: files("a") }
+const garbled = Visit { has_failed_file: true, wanted_at_first: files("a"), advanced: files("a") }
 
 test "the delay doubles up to five minutes" {
   visit = each(silent, garbled)

@@ -16,10 +16,11 @@ pub spec fn is_version_of(version: Version, contents: [u8]) -> Bool {
 
 pub data ListedFile { name: Text, version: Version, size: Size }
 
-data Listing { files: List<ListedFile> }
+// The JSON that answers `GET /files`.
+data ListingBody { files: List<ListedFile> }
   where Set.of(files.map(file => file.name)).size == files.size, "a name is listed twice"
 
-Listing is Json
+ListingBody is Json
 
 pub type Problem =
   | link(Text)  // The machine can't be reached for now, whatever it's asked.
@@ -42,7 +43,7 @@ pub Problem is Shown {
 pub data Piece { bytes: List<u8>, problem: Problem? }
 
 // One request ends after this many bytes or this much time, whichever comes first, so that its
-// bytes can be saved and another machine can have a turn.
+// bytes can be saved and another machine can have the slot.
 const max_piece_size = 1 << 20
 const max_piece_time = 1m
 
@@ -65,13 +66,13 @@ pub fn at(url: Url, stall_timeout: Duration) -> Service {
 pub fn Service.list_files(self, time_limit: Duration = forever) -> List<ListedFile> fails Problem {
   // It returns just the entries that the machine's answer has, as they are there.
   claim if succeeds {
-    last Service.read_listing(_, _) returned body and any listing: Listing {
+    last Service.read_listing(_, _) returned body and any listing: ListingBody {
       json.means(json.unmarked(body), listing) and result == listing.files
     }
   }
 
   body = @read_listing(min(time_limit, @listing_time))
-  listing = json.decode<Listing>(body) catch e { fail Problem.bad_answer("{e}") }
+  listing = json.decode<ListingBody>(body) catch e { fail Problem.bad_answer("{e}") }
   listing.files
 }
 

@@ -4,7 +4,8 @@ import io
 import semaphore
 import sockets
 import tasks
-import ./collector { Collector, DownloadSlots, Listing, Stopped }
+import ./collector { Collector, DownloadSlots, Stopped }
+import ./listings { Listing }
 import ./recording { Books, RecordingLock }
 import ./retries { Retries }
 import ./service { Service }
@@ -52,7 +53,7 @@ fn tend(collector: Collector, schedule: Schedule) -> Bool {
     }
   }
 
-  var listing = Listing.new()
+  var listing = Frozen.of(Listing {})
   is_collected = keep_visiting(collector, schedule, edit listing)
   if schedule is :polling(_) { return false }
 
@@ -63,7 +64,7 @@ fn tend(collector: Collector, schedule: Schedule) -> Bool {
 
 // Returns true once each listed file has a receipt, in a run that's meant to end then. However it
 // ends, `listing` is the machine's last one.
-fn keep_visiting(collector: Collector, schedule: Schedule, edit listing: Listing) -> Bool {
+fn keep_visiting(collector: Collector, schedule: Schedule, edit listing: Frozen<Listing>) -> Bool {
   var retries = Retries.new()
   loop {
     visit = collector.visit(edit listing) catch Stopped(_) { return false }
