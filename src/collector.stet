@@ -12,6 +12,7 @@ import ./recording { Books }
 import ./service { ListedFile, Problem, Service, is_version_of }
 import ./tally { News, Total }
 import ./turns { Turn }
+import ./warnings
 
 // A machine holds a slot for one request, unless it's catching up with a file, and then goes to the
 // back of the line. A visit's first listing needs none, so a machine that's out of reach never
@@ -146,7 +147,7 @@ pub fn Collector.report_rejected(self, listed: [ListedFile]) -> Bool {
   for file in listed {
     outcome = Books.outcome(@machine, file.name, file.version)
     if outcome is not :counted { is_counted = false }
-    if outcome is :rejected(reason) { Log.line("{@machine}: {file.name} isn't counted: {reason}") }
+    if outcome is :rejected(reason) { warnings.log_rejected(@machine, file.name, reason) }
   }
 
   is_counted

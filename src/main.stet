@@ -25,6 +25,7 @@ import ./report
 import ./saved_count
 import ./service
 import ./tally { Tally }
+import ./warnings
 import ./worker
 
 // The other modules' claims are about these functions, so nothing may go around them. A stem is
@@ -160,17 +161,8 @@ fn sync(data: Path, options: Sync) -> u8 {
   }
 }
 
-fn print_sheet(ledger: Ledger, sheet: Str) -> u8 {
-  for (machine, name), file in ledger.files {
-    if file.rejection is some(reason) { Log.line("{machine}: {name} isn't counted: {reason}") }
-
-    missing = ledger.left_uncounted(machine, name)
-    if missing.first() is some(earliest) {
-      loss: LogLine = "leaving {missing.size} of its stems uncounted, starting with {earliest.id}"
-      Log.line("{machine}: {name} was rejected and replaced, {loss}")
-    }
-  }
-
+fn warn_and_print(ledger: Ledger, sheet: Str) -> u8 {
+  warnings.log_all(ledger)
   io.write_stdout(sheet)
   0
 }
@@ -191,29 +183,30 @@ fn close(data: Path, options: Close) -> u8 {
   name =
     periods.Name.of(options.period.text()) else fail periods.Refusal.bad_name(options.period.text())
   ledger = closing.close(data, name)
-  print_sheet(ledger, report.by_machine(breakdown.entries_in(ledger, name)))
+  warn_and_print(ledger, report.by_machine(breakdown.entries_in(ledger, name)))
 }
 
 fn print_totals(data: Path, options: Totals) -> u8 {
   ledger = loading.load(data)
   period = options.period?.text()
   sheet = match options.grouping {
-    none if period is none => report.totals(ledger.tally)
+    // The tally already has these sums, so this saves making an entry for every stem.
+    none if period is none => report.by_species_of_all(ledger.tally)
     none => report.by_species(breakdown.entries_in(ledger, period))
     some(:machine) => report.by_machine(breakdown.entries_in(ledger, period))
   }
 
-  print_sheet(ledger, sheet)
+  warn_and_print(ledger, sheet)
 }
 
 fn print_periods(data: Path) -> u8 {
   ledger = loading.load(data)
-  print_sheet(ledger, report.by_period(ledger.closed, breakdown.entries(ledger)))
+  warn_and_print(ledger, report.by_period(ledger.closed, breakdown.entries(ledger)))
 }
 
 fn print_stems(data: Path, options: Stems) -> u8 {
   ledger = loading.load(data)
-  print_sheet(ledger, report.stems(breakdown.entries_in(ledger, options.period?.text())))
+  warn_and_print(ledger, report.stems(breakdown.entries_in(ledger, options.period?.text())))
 }
 
 fn main() -> u8 {

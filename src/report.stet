@@ -16,7 +16,7 @@ fn write_total(edit sheet: csv.Writer, labels: [Text], total: Total) {
 }
 
 // Returns CSV with a row for each species, and a last one, with no species, for all of them.
-pub fn totals(tally: Tally) -> Text { species_sheet(tally.by_species, tally.total) }
+pub fn by_species_of_all(tally: Tally) -> Text { species_sheet(tally.by_species, tally.total) }
 
 // Returns the same for just these stems.
 pub fn by_species(entries: [Entry]) -> Text {

@@ -21,7 +21,7 @@ test "each species that was felled has a row, and the last row has them all" (tr
     if not own.is_empty() { expected.add(printed_row(species.name, own)) }
   }
 
-  expect totals(tally) == expected + printed_row("", trees)
+  expect by_species_of_all(tally) == expected + printed_row("", trees)
 }
 
 test "a machine can't add a column or a formula to the report by a species' name" {
@@ -30,7 +30,7 @@ test "a machine can't add a column or a formula to the report by a species' name
     Stem { id: "a", species: "=1+1", volume: 1 },
     Stem { id: "b", species: "fir,9", volume: 2 },
   ])
-  expect totals(tally).lines()[1..3] == [`"'=1+1","1","1.000"`, `"fir,9",1,2.000`]
+  expect by_species_of_all(tally).lines()[1..3] == [`"'=1+1","1","1.000"`, `"fir,9",1,2.000`]
 }
 
 test "nor by an identifier or a file's name, in the list of stems" {

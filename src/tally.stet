@@ -41,11 +41,8 @@ pub spec fn first_reading(stems: [Stem], id: Text) -> Stem? {
 
 // Counts the stems that haven't been counted yet.
 pub fn Tally.add(edit self, stems: [Stem]) {
-  // Every one of the stems is now counted, and nothing has been made up.
-  claim every stem in stems { @counted.has(stem.id) }
-  claim every id, stem in @counted { (old self).counted.has(id) or stems.has(stem) }
-
-  // The first reading stands, even where the stems themselves repeat an identifier.
+  // Every one of the stems is now counted, and nothing else is added. The first reading stands,
+  // even where the stems themselves repeat an identifier.
   claim every id: Text {
     @counted.get(id) == ((old self).counted.get(id) else first_reading(stems, id))
   }
