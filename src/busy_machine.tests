@@ -1,6 +1,7 @@
 // A machine that keeps changing its files, over a link that never lasts for long.
 import server/scenarios { Peers, read_file, run_command, set_peer, start_command, wait }
-import ./forest { Change, Forest, grand_total, pines, sync_forever, sync_once, with_machines }
+import ./forest { Forest, Growth, pines, start_felling }
+import ./office { grand_total, sync_forever, sync_once, with_machines }
 
 with scenarios, Peers = Forest { piece_size: 40 }
 
@@ -8,7 +9,7 @@ test "today's growing file doesn't keep yesterday's from being collected" {
   with_machines(["north"], () => {
     Peers.files[("north", "today.csv")] = pines("T1 T2")
     Peers.files[("north", "yesterday.csv")] = pines("Y1")
-    Peers.changes["today.csv"] = :grows
+    start_felling("north", "today.csv", :before_each_listing)
     Peers.fetches_per_listing = 1
 
     worker = start_command(sync_forever)
@@ -22,7 +23,7 @@ test "nor does it if each run is stopped before today's file has arrived" {
   with_machines(["north"], () => {
     Peers.files[("north", "today.csv")] = pines("T1 T2")
     Peers.files[("north", "yesterday.csv")] = pines("Y1")
-    Peers.changes["today.csv"] = :grows
+    start_felling("north", "today.csv", :before_each_listing)
     set_peer("north", :slow(4s))
 
     for _ in 0..2 {
@@ -39,14 +40,14 @@ test "nor does it if each run is stopped before today's file has arrived" {
 test "a single run gives up on a file that changes faster than it downloads" {
   with_machines(["north"], () => {
     Peers.files[("north", "today.csv")] = pines("T1 T2")
-    Peers.changes["today.csv"] = :grows
+    start_felling("north", "today.csv", :before_each_listing)
     Peers.fetches_per_listing = 1
     expect start_command(sync_once).wait_for_exit(2m) == 1
   })
 }
 
 type Few = Int where 1 <= it <= 3
-type Habit = steady | changes(Change) | breaks_the_link | is_refused
+type Habit = steady | changes(Growth) | breaks_the_link | is_refused
 data File { habit: Habit, stems: Few }
 type Files = List<File> where it.size <= 3
 
@@ -59,7 +60,7 @@ fn set_up(files: [File]) -> List<Text> {
       pines(List.filled_by(file.stems, stem => "{name}-{stem}").join(" "))
     match file.habit {
       :steady => steady.push(name)
-      :changes(change) => Peers.changes[name] = change
+      :changes(growth) => start_felling("north", name, :before_each_listing, growth)
       :breaks_the_link => Peers.broken_files[name] = 0
       :is_refused => Peers.broken_files[name] = 500
     }

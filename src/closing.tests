@@ -1,6 +1,7 @@
 // Periods that are closed between the collections from fake machines.
 import server/scenarios { Peers, run_command }
-import ./forest { Forest, collect_late_files, list_rows, sheet_rows, sync_once, with_machines }
+import ./forest { Forest, list_rows }
+import ./office { collect_late_files, sheet_rows, sync_once, with_machines }
 
 with scenarios, Peers = Forest {}
 

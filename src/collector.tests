@@ -1,7 +1,8 @@
 import server/scenarios {
   Peers, checkpoint, power_loss, read_file, run_command, set_peer, write_file,
 }
-import ./forest { Forest, grand_total, pines, sync_once, version_of, with_machines }
+import ./forest { Forest, pines, version_of }
+import ./office { grand_total, sync_once, with_machines }
 
 with scenarios, Peers = Forest {}
 

@@ -2,10 +2,8 @@
 import server/scenarios {
   CommandResult, Peers, read_file, remove_file, run_command, start_command, wait, write_file,
 }
-import ./forest {
-  Forest, collect_late_files, files_in, list_rows, sheet_rows, sync_forever, sync_once,
-  with_machines,
-}
+import ./forest { Forest, list_rows }
+import ./office { collect_late_files, files_in, sheet_rows, sync_forever, sync_once, with_machines }
 
 with scenarios, Peers = Forest {}
 

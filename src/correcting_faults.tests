@@ -4,7 +4,8 @@ import server/scenarios {
   Peers, check_all_or_nothing, check_concurrent, power_loss, remove_file, run_command,
   start_command,
 }
-import ./forest { Forest, list_rows, sheet_rows, sync_once, with_machines }
+import ./forest { Forest, list_rows }
+import ./office { sheet_rows, sync_once, with_machines }
 
 with scenarios, Peers = Forest {}
 

@@ -3,7 +3,8 @@ import server/scenarios {
   Peers, check_all_or_nothing, check_concurrent, power_loss, remove_file, read_file, run_command,
   set_disk_fault, set_peer, start_command, wait,
 }
-import ./forest { Forest, grand_total, pines, sync_forever, sync_once, version_of, with_machines }
+import ./forest { Forest, pines, version_of }
+import ./office { grand_total, sync_forever, sync_once, with_machines }
 
 with scenarios, Peers = Forest {}
 

@@ -1,6 +1,7 @@
 import json
 import server/scenarios { CommandResult, Peers, peer_address, run_command, write_file }
-import ./forest { Forest, files_in, list_rows, sheet_rows, sync_once, with_machines }
+import ./forest { Forest, list_rows }
+import ./office { files_in, sheet_rows, sync_once, with_machines }
 
 with scenarios, Peers = Forest {}
 

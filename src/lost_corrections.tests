@@ -1,8 +1,9 @@
 // A ledger that loses corrections, or what they depend on.
 import server/scenarios { Peers, remove_file, run_command, start_command, wait, write_file }
-import ./forest {
-  Forest, expect_damage, files_in, grand_total, list_rows, remove_folder, restore, sheet_rows,
-  sync_forever, sync_once, with_machines,
+import ./forest { Forest, list_rows }
+import ./office {
+  expect_damage, files_in, grand_total, remove_folder, restore, sheet_rows, sync_forever, sync_once,
+  with_machines,
 }
 
 with scenarios, Peers = Forest {}

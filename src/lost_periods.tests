@@ -2,9 +2,10 @@
 import server/scenarios {
   Peers, main_host, read_file, remove_file, run_command, start_command, wait, write_file,
 }
-import ./forest {
-  Forest, collect_late_files, expect_damage, files_in, list_rows, remove_folder, restore,
-  sheet_rows, sync_forever, sync_once, with_machines,
+import ./forest { Forest, list_rows }
+import ./office {
+  collect_late_files, expect_damage, files_in, remove_folder, restore, sheet_rows, sync_forever,
+  sync_once, with_machines,
 }
 
 with scenarios, Peers = Forest {}

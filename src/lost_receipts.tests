@@ -3,9 +3,8 @@ import server/scenarios {
   Peers, main_host, power_loss, read_file, remove_file, run_command, start_command, wait,
   write_file,
 }
-import ./forest {
-  Forest, grand_total, pines, remove_folder, sync_forever, sync_once, with_machines,
-}
+import ./forest { Forest, pines }
+import ./office { grand_total, remove_folder, sync_forever, sync_once, with_machines }
 
 with scenarios, Peers = Forest {}
 

@@ -1,6 +1,7 @@
 // A machine that lists a file whose trees can't be counted.
 import server/scenarios { Peers, run_command, set_peer, start_command, wait }
-import ./forest { Forest, grand_total, pines, sync_forever, sync_once, with_machines }
+import ./forest { Forest, pines }
+import ./office { grand_total, sync_forever, sync_once, with_machines }
 
 with scenarios, Peers = Forest {}
 

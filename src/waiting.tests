@@ -3,7 +3,8 @@ import server/scenarios {
   Behavior, HostProcess, PeerResponse, Peers, becomes_true, read_file, set_peer, set_peer_behavior,
   start_command, wait,
 }
-import ./forest { Felling, Forest, grand_total, pines, sync_forever, sync_once, with_machines }
+import ./forest { Forest, pines, start_felling }
+import ./office { grand_total, sync_forever, sync_once, with_machines }
 
 with scenarios, Peers = Forest {}
 
@@ -11,10 +12,6 @@ with scenarios, Peers = Forest {}
 fn put_file(machine: Str, name: Str, stems: Size) {
   ids = List.filled_by(stems, number => "{machine[..1]}{name[..1]}{number.zero_pad(6)}")
   Peers.files[(machine, name)] = pines(ids.join(" "))
-}
-
-fn grow(machine: Str, name: Str, period: Duration, rolls: Bool = false) {
-  Peers.fellings[(machine, name)] = Felling { next: Clock.now() + period, period, rolls }
 }
 
 fn is_collected(name: Str) -> Bool { read_file("data/files/north/{name}") is not none }
@@ -39,7 +36,7 @@ test "slow or stalled machines don't keep out a healthy one that's felling" {
     }
 
     put_file("north", "today.csv", 10)
-    grow("north", "today.csv", 45s)
+    start_felling("north", "today.csv", :once_in(45s))
     set_peer("north", :slow(300ms))
     worker = start_command(each<Text>("{sync_forever} --interval 10s", sync_once))
     expect becomes_true(5m, () => is_collected("today.csv"))
@@ -52,7 +49,7 @@ test "a large growing file doesn't keep out a small one" {
   with_machines(["north"], () => {
     put_file("north", "season.csv", 10_000)
     put_file("north", "today.csv", 10)
-    for name in ["season.csv", "today.csv"] { grow("north", name, 45s) }
+    for name in ["season.csv", "today.csv"] { start_felling("north", name, :once_in(45s)) }
     set_peer_behavior("north", Behavior { path: "/files/season.csv", send_duration: 90s })
 
     is_once = each(false, true)
@@ -84,7 +81,7 @@ fn set_up_rivals(rivals: [Rival]) {
     put_file(name, "a.csv", 500)
     response: PeerResponse = if rivals[at] is :stalled { :stall } else { :slow(25s) }
     set_peer_behavior(name, Behavior { path: "/files/a.csv", response }, optional: true)
-    if rivals[at] is :slow_and_felling { grow(name, "a.csv", 100s, rolls: true) }
+    if rivals[at] is :slow_and_felling { start_felling(name, "a.csv", :once_in(100s), :rolls) }
   }
 }
 
@@ -113,12 +110,12 @@ fn expect_collected(
     set_peer("north", :slow(link.answer_time))
     for at, neighbor in neighbors {
       put_file("north", "{at}.csv", if neighbor is :short_and_felling { 1 } else { 10 })
-      if neighbor is not :long { grow("north", "{at}.csv", 45s, rolls: true) }
+      if neighbor is not :long { start_felling("north", "{at}.csv", :once_in(45s), :rolls) }
     }
 
     // The listing takes an answer too.
     put_file("north", "today.csv", 2 * answers - 1)
-    grow("north", "today.csv", link.answer_time * (answers + 1) * 10, rolls: true)
+    start_felling("north", "today.csv", :once_in(link.answer_time * (answers + 1) * 10), :rolls)
 
     worker = start_command("{if is_once { sync_once } else { sync_forever }} --slots {slots}")
 
@@ -179,7 +176,7 @@ test "however often the files change as they wait, a single run ends" (
       set_peer(machine, :slow(link.answer_time))
       for at, seconds in periods {
         put_file(machine, "{at}.csv", 3)
-        grow(machine, "{at}.csv", 1s * seconds, rolls: true)
+        start_felling(machine, "{at}.csv", :once_in(1s * seconds), :rolls)
       }
     }
 

@@ -3,8 +3,9 @@ import server/scenarios {
   Behavior, Peers, becomes_true, checkpoint, peer_address, power_loss, read_file, run_command,
   set_disk_fault, set_peer, set_peer_behavior, start_command, wait,
 }
-import ./forest { Forest, grand_total, pines, sync_forever, sync_once, version_of, with_machines }
+import ./forest { Forest, pines, version_of }
 import ./main
+import ./office { grand_total, sync_forever, sync_once, with_machines }
 
 with scenarios, Peers = Forest {}
 
