@@ -83,7 +83,7 @@ fn expect_reports(option: Str, stems: [Labeled]) {
     == stems.map(stem => "{stem.row.text()},{stem.machine.name},{stem.file},{stem.period}")
 }
 
-fn expect_correction(edit stems: List<Labeled>, number: Number, new_liters: u16?) {
+fn correct_with_model(edit stems: List<Labeled>, number: Number, new_liters: u16?) {
   found = stems.find_where(stem => stem.row.number == number)
   old_liters = found.map(at => stems[at].row.liters) else 0
   liters = new_liters else old_liters
@@ -115,7 +115,7 @@ test "however files, corrections and closings follow each other, the reports mat
             stems.push(Labeled { row, machine, file, period: "open" })
           }
         }
-        :correct(number, liters) => expect_correction(edit stems, number, liters)
+        :correct(number, liters) => correct_with_model(edit stems, number, liters)
         :close => {
           name = "p{9 - names.size}"  // The order of closing isn't that of the names.
           expect sheet_rows("close --period {name}")

@@ -3,12 +3,14 @@ import server/scenarios {
   CommandResult, Peers, read_file, remove_file, run_command, start_command, wait, write_file,
 }
 import ./forest { Forest, list_rows }
-import ./office { collect_late_files, files_in, sheet_rows, sync_forever, sync_once, with_machines }
+import ./office {
+  collect_late_files, expect_refusal, sheet_rows, sync_forever, sync_once, with_machines,
+}
 
 with scenarios, Peers = Forest {}
 
 // A folder from before there were corrections.
-fn with_misread_spruce(scene: fn()) {
+fn with_two_receipts(scene: fn()) {
   north = """
     \{"machine":"north","file":"mon.csv",
       "version":"26a405b53be319c44256d353c41f473b7a91091445664f5d2d979aea0c9a602e",
@@ -34,22 +36,15 @@ fn expect_correction(options: Str, row: Str) {
     == CommandResult { stdout: "stem,old_volume,new_volume\n{row}\n" }
 }
 
-fn expect_refusal(options: Str, reason: Str) {
-  files = files_in("data")
-  run = run_command("correct --data data {options}")
-  expect run.exit_code == 2 and run.stdout == "" and run.stderr.contains(reason)
-  expect files_in("data") == files
-}
-
 test "the reports and close use a stem's latest correction" {
-  with_misread_spruce(() => {
+  with_two_receipts(() => {
     expect_correction("--stem H1-2 --volume 0.8", "H1-2,8.000,0.800")
     expect sheet_rows("totals") == ["birch,1,0.250", "pine,1,0.412", "spruce,2,1.900", ",4,2.562"]
 
     expect_correction("--stem H1-2 --volume 0.85", "H1-2,0.800,0.850")
     expect_correction("--stem S1-1 --volume 0", "S1-1,0.250,0.000")
-    expect_refusal("--stem h1-1 --volume 0.5", "h1-1")
-    expect_refusal("--stem H1-1 --volume 0.4125", "volume")
+    expect_refusal("correct --stem h1-1 --volume 0.5", "h1-1")
+    expect_refusal("correct --stem H1-1 --volume 0.4125", "volume")
     expect sheet_rows("stems") == [
       "H1-1,pine,0.412,north,mon.csv,open", "H1-2,spruce,0.850,north,mon.csv,open",
       "S1-1,birch,0.000,south,mon.csv,open", "S1-2,spruce,1.100,south,mon.csv,open",
@@ -63,19 +58,22 @@ test "the reports and close use a stem's latest correction" {
 }
 
 test "the identifier and volume are read as a production file's are" {
-  with_misread_spruce(() => {
+  with_two_receipts(() => {
     expect_correction("--stem ' H1-2\t' --volume '\t10000 '", "H1-2,8.000,10000.000")
     expect_correction("--stem H1-2 --volume 10000.000", "H1-2,10000.000,10000.000")
 
     remove_file("data/receipt-count.json")  // A refusal doesn't even bring this back.
     for volume in ["-1", "10000.001", "1e2", "0,8", "''", "NaN", "9".repeat(30)] {
-      expect_refusal("--stem H1-2 --volume {volume}", "a volume is from 0 to 10000")
+      expect_refusal("correct --stem H1-2 --volume {volume}", "a volume is from 0 to 10000")
     }
 
-    for stem in ["''", "' '", "'H1-2\n'"] { expect_refusal("--stem {stem} --volume 1", "blank") }
-    expect_refusal("--stem H1-2\u{a0} --volume 1", "no counted stem")
-    expect_refusal("--stem H1-2", "--volume")
-    expect_refusal("--volume 1", "--stem")
+    for stem in ["''", "' '", "'H1-2\n'"] {
+      expect_refusal("correct --stem {stem} --volume 1", "blank")
+    }
+
+    expect_refusal("correct --stem H1-2\u{a0} --volume 1", "no counted stem")
+    expect_refusal("correct --stem H1-2", "--volume")
+    expect_refusal("correct --volume 1", "--stem")
   })
 }
 
@@ -92,12 +90,12 @@ test "an identifier may look like an option or a formula, or have a comma" {
 test "a closed period's stem keeps its volume, whether or not it was corrected before" {
   with_machines(["north", "south"], () => {
     collect_late_files()
-    expect_refusal("--stem H1-1 --volume 0.9", "closed period jan")
+    expect_refusal("correct --stem H1-1 --volume 0.9", "closed period jan")
     expect_correction("--stem H1-2 --volume 0.7", "H1-2,0.800,0.700")
     paid = sheet_rows("close --period feb")
 
-    expect_refusal("--stem H1-1 --volume 0.9", "closed period jan")
-    expect_refusal("--stem H1-2 --volume 0.8", "closed period feb")
+    expect_refusal("correct --stem H1-1 --volume 0.9", "closed period jan")
+    expect_refusal("correct --stem H1-2 --volume 0.8", "closed period feb")
     expect_correction("--stem H1-2 --volume 0.7", "H1-2,0.700,0.700")
     expect sheet_rows("totals --period feb --by machine") == paid
     expect sheet_rows("periods") == ["jan,1,0.412", "feb,2,0.950", "open,0,0.000", ",3,1.362"]
@@ -105,9 +103,9 @@ test "a closed period's stem keeps its volume, whether or not it was corrected b
 }
 
 test "so does one in a period that was closed before there were corrections" {
-  with_misread_spruce(() => {
+  with_two_receipts(() => {
     write_file("data/ledger/period-00000001.json", `{"name":"jan","receipts":1}`)
-    expect_refusal("--stem H1-2 --volume 0.8", "closed period jan")
+    expect_refusal("correct --stem H1-2 --volume 0.8", "closed period jan")
     expect_correction("--stem S1-1 --volume 0.2", "S1-1,0.250,0.200")
     expect sheet_rows("periods") == ["jan,2,8.412", "open,2,1.300", ",4,9.712"]
   })

@@ -4,24 +4,14 @@ import server/scenarios {
   Peers, check_all_or_nothing, check_concurrent, power_loss, remove_file, run_command,
   start_command,
 }
-import ./forest { Forest, list_rows }
-import ./office { sheet_rows, sync_once, with_machines }
+import ./forest { Forest }
+import ./office { sheet_rows, sync_once, with_misread_spruce }
 
 with scenarios, Peers = Forest {}
 
 const correct_spruce = "correct --data data --stem H1-2 --volume 0.8"
 const close_jan = "close --data data --period jan"
 const list_stems = "stems --data data"
-
-// Leaves a misread spruce open, and a file that repeats it still on the machine.
-fn with_misread_spruce(scene: fn()) {
-  with_machines(["north"], () => {
-    list_rows("north", "mon.csv", "H1-1,pine,0.412 H1-2,spruce,8")
-    expect run_command(sync_once).exit_code == 0
-    list_rows("north", "tue.csv", "H1-2,spruce,8 H1-3,pine,0.6")
-    scene()
-  })
-}
 
 test "a kill, a power cut or a failed save leaves a correction wholly made, or not at all" {
   set_time_limit(120s)

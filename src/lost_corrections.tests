@@ -3,7 +3,7 @@ import server/scenarios { Peers, remove_file, run_command, start_command, wait, 
 import ./forest { Forest, list_rows }
 import ./office {
   expect_damage, files_in, grand_total, remove_folder, restore, sheet_rows, sync_forever, sync_once,
-  with_machines,
+  with_misread_spruce,
 }
 
 with scenarios, Peers = Forest {}
@@ -15,10 +15,7 @@ const second_receipt = "data/ledger/00000002.json"
 
 // Leaves two receipts, and a correction to a stem of the first.
 fn with_one_correction(scene: fn()) {
-  with_machines(["north"], () => {
-    list_rows("north", "mon.csv", "H1-1,pine,0.412 H1-2,spruce,8")
-    expect run_command(sync_once).exit_code == 0
-    list_rows("north", "tue.csv", "H1-2,spruce,8 H1-3,pine,0.6")
+  with_misread_spruce(() => {
     expect run_command(sync_once).exit_code == 0
     _ = sheet_rows("correct --stem H1-2 --volume 0.8")
     scene()

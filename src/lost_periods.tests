@@ -31,7 +31,7 @@ test "a backup of the ledger holds the periods, and one that lacks the newest is
     newer = files_in("data/ledger")
 
     restore(older)
-    expect_damage("period-00000002.json feb")
+    expect_damage("period-00000002.json", ["feb"])
 
     restore(newer)
     expect_two_months()
@@ -59,7 +59,7 @@ test "every lost period is named, even if receipts are lost too" {
       for path in ["data/ledger/00000001.json", first_period, second_period] { remove_file(path) }
     }
 
-    expect_damage("00000001.json jan feb")
+    expect_damage("00000001.json", ["jan", "feb"])
   })
 }
 
@@ -68,7 +68,7 @@ test "the loss of a ledger that had only an empty period is noticed" {
     expect run_command(sync_once).exit_code == 0
     _ = sheet_rows("close --period jan")
     remove_folder("data/ledger")
-    expect_damage("period-00000001.json jan")
+    expect_damage("period-00000001.json", ["jan"])
     expect not main_host().edit_disk(disk => disk.is_folder("data/ledger"))
   })
 }
@@ -96,7 +96,7 @@ test "the periods of a ledger that's restored alone are guarded from its next sy
     if each(false, true) { remove_file(count) } else { write_file(count, `{"receipts":3}`) }
     expect run_command(each(sync_once, "close --data data --period spare")).exit_code == 0
     remove_file(second_period)
-    expect_damage("feb")
+    expect_damage("period-00000002.json", ["feb"])
   })
 }
 
@@ -112,7 +112,7 @@ test "a worker that began before a closing doesn't drop the period from the coun
     worker.signal(:term)
     expect worker.wait_for_exit(1s) == 0
     remove_file(first_period)
-    expect_damage("jan")
+    expect_damage("period-00000001.json", ["jan"])
   })
 }
 
@@ -130,7 +130,7 @@ test "a period that's unreadable, or doesn't fit with the others or the count, i
   with_machines(["north", "south"], () => {
     close_two_months()
     write_file(second_period, `{"name":"other","receipts":3}`)
-    expect_damage("period-00000002.json feb")
+    expect_damage("period-00000002.json", ["feb"])
 
     remove_file(count)
     write_file(

@@ -1,10 +1,12 @@
 // A ledger that loses receipts, as it does when an older backup is restored.
 import server/scenarios {
-  Peers, main_host, power_loss, read_file, remove_file, run_command, start_command, wait,
-  write_file,
+  Peers, main_host, power_loss, remove_file, run_command, start_command, wait, write_file,
 }
 import ./forest { Forest, pines }
-import ./office { grand_total, remove_folder, sync_forever, sync_once, with_machines }
+import ./office {
+  expect_damage, files_in, grand_total, remove_folder, restore, sync_forever, sync_once,
+  with_machines,
+}
 
 with scenarios, Peers = Forest {}
 
@@ -12,68 +14,59 @@ fn receipt_name(number: Int) -> Text { "{number.zero_pad(8)}.json" }
 
 fn receipt_path(number: Int) -> Text { "data/ledger/{receipt_name(number)}" }
 
-// Collects two files, which the machine then deletes. Returns their receipts.
-fn collect_two_days() -> List<Text> {
+// The ledger has to have just this many receipts.
+fn back_up(receipts: Size) -> Map<Text, List<u8>> {
+  backup = files_in("data/ledger")
+  expect backup.keys().sorted() == List.filled_by(receipts, at => receipt_path(at + 1))
+  backup
+}
+
+// Collects two files, which the machine then deletes. Returns a backup of the ledger.
+fn collect_two_days() -> Map<Text, List<u8>> {
   for (name, row) in [("mon.csv", "H1-1,pine,0.412"), ("tue.csv", "H1-2,spruce,0.8")] {
     Peers.files[("north", name)] = "stem,species,volume\n{row}\n"
     expect run_command(sync_once).exit_code == 0
     Peers.files.clear()
   }
 
-  [1, 2].map(number => read_file(receipt_path(number)) else panic("it was saved"))
-}
-
-fn put_back(receipts: [Text]) {
-  for at, receipt in receipts { write_file(receipt_path(at + 1), receipt) }
-}
-
-// It tries twice, since a refused run mustn't make the ledger look whole.
-fn expect_damage_at(name: Str) {
-  listings = Peers.listings
-  for command in ["totals --data data", sync_once, "totals --data data", sync_once] {
-    run = run_command(command)
-    expect run.exit_code == 3 and run.stdout == ""
-    expect run.stderr.contains("the ledger is damaged at {name}")
-  }
-
-  expect Peers.listings == listings
+  back_up(receipts: 2)
 }
 
 test "the loss of the newest receipt is noticed, and putting it back mends it" {
   with_machines(["north"], () => {
-    receipts = collect_two_days()
+    backup = collect_two_days()
     remove_file(receipt_path(2))
-    expect_damage_at("00000002.json")
+    expect_damage("00000002.json")
 
-    put_back(receipts)
+    restore(backup)
     expect grand_total() == "2,1.212" and run_command(sync_once).exit_code == 0
   })
 }
 
 test "so is the loss of the whole ledger" {
   with_machines(["north"], () => {
-    receipts = collect_two_days()
+    backup = collect_two_days()
     remove_folder("data/ledger")
-    expect_damage_at("00000001.json")
+    expect_damage("00000001.json")
 
     // An empty one would be in the way of a backup that's moved into its place.
     expect not main_host().edit_disk(disk => disk.is_folder("data/ledger"))
 
-    put_back(receipts)
+    restore(backup)
     expect grand_total() == "2,1.212" and run_command(sync_once).exit_code == 0
   })
 }
 
 test "a ledger that's restored alone opens, and is guarded from its next sync on" {
   with_machines(["north"], () => {
-    receipts = collect_two_days()
+    backup = collect_two_days()
     remove_folder("data")
-    put_back(receipts)
+    restore(backup)
     expect grand_total() == "2,1.212"
 
     expect run_command(sync_once).exit_code == 0
     remove_file(receipt_path(2))
-    expect_damage_at("00000002.json")
+    expect_damage("00000002.json")
   })
 }
 
@@ -94,7 +87,7 @@ test "a count that can't be read isn't taken for none" {
   with_machines(["north"], () => {
     _ = collect_two_days()
     write_file("data/receipt-count.json", each("", `{}`, `{"receipts":-1}`))
-    expect_damage_at("receipt-count.json")
+    expect_damage("receipt-count.json")
   })
 }
 
@@ -109,16 +102,16 @@ test "however a ledger grew, it gives the same totals or names the first receipt
 ) {
   set_time_limit(120s)
   with_machines(["north", "south"], () => {
-    var receipts = List<Text>()
+    var backup = Map<Text, List<u8>>()
     for day in days {
       if day.begins_with_ledger_alone {
         remove_folder("data")
-        put_back(receipts)
+        restore(backup)
       }
 
       Peers.files.clear()
       for at, file in day.files {
-        id = "s{receipts.size + at}"
+        id = "s{backup.size + at}"
         machine = if file.is_north { "north" } else { "south" }
         Peers.files[(machine, id)] = if file.is_readable { pines(id) } else { "no header\n" }
       }
@@ -131,9 +124,7 @@ test "however a ledger grew, it gives the same totals or names the first receipt
         _ = run_command(sync_once)
       }
 
-      for _ in day.files {
-        receipts.push(read_file(receipt_path(receipts.size + 1)) else panic("it was saved"))
-      }
+      backup = back_up(receipts: backup.size + day.files.size)
     }
 
     files = days.flat_map(day => day.files)
@@ -141,9 +132,9 @@ test "however a ledger grew, it gives the same totals or names the first receipt
       if file.is_lost { remove_file(receipt_path(at + 1)) }
     }
 
-    if files.find_where(file => file.is_lost) is some(at) { expect_damage_at(receipt_name(at + 1)) }
+    if files.find_where(file => file.is_lost) is some(at) { expect_damage(receipt_name(at + 1)) }
 
-    put_back(receipts)
+    restore(backup)
     expect grand_total().starts_with("{files.count(file => file.is_readable)},")
   })
 }

@@ -1,5 +1,6 @@
 // These tests run the real main on a simulated machine.
-import server/scenarios { CommandResult, main_host, remove_file, run_command, write_file }
+import server/scenarios { CommandResult, remove_file, run_command, write_file }
+import ./office { expect_refusal, files_in }
 
 with scenarios
 
@@ -169,11 +170,6 @@ fn expect_sheet(command: Str, rows: Str) {
   expect run.stderr.contains("wed.csv isn't counted")
 }
 
-fn expect_refusal(command: Str, reason: Str) {
-  run = run_command("{command} --data data")
-  expect run.exit_code == 2 and run.stdout == "" and run.stderr.contains(reason)
-}
-
 test "totals can be by machine, and by nothing else" {
   with_three_machines(() => {
     expect_sheet("totals --by machine", three_machines)
@@ -198,7 +194,7 @@ test "a report can cover one period, which has to be known" {
   with_three_machines(() => {
     expect_sheet("totals --period open --by machine", three_machines)
     expect_sheet("close --period 2027-01", three_machines)
-    files = saved_files()
+    files = files_in()
 
     stems = """
       stem,species,volume,machine,file,period
@@ -221,17 +217,15 @@ test "a report can cover one period, which has to be known" {
       }
     }
 
-    expect saved_files() == files
+    expect files_in() == files
   })
 }
-
-fn saved_files() -> Map<Text, List<u8>> { main_host().edit_disk(disk => copy disk.files) }
 
 test "a name that's refused changes nothing" {
   with_three_machines(() => {
     expect_sheet("close --period jan", three_machines)
     remove_file("data/receipt-count.json")
-    files = saved_files()
+    files = files_in()
     for name in [" a/b", " {"a".repeat(41)}", " -a", "=-a", "=", " a_b", " a.b", " mär"] {
       expect_refusal("close --period{name}", "1 to 40 ASCII letters")
     }
@@ -239,7 +233,7 @@ test "a name that's refused changes nothing" {
     expect_refusal("close --period open", "isn't closed")
     expect_refusal("close --period jan", "already closed")
     expect_refusal("close", "--period")
-    expect saved_files() == files
+    expect files_in() == files
   })
 }
 

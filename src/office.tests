@@ -1,6 +1,6 @@
 // Helpers that run the real main at a simulated office, and look at its disk.
 import json
-import server/scenarios { Peers, main_host, peer_address, run_command, write_file }
+import server/scenarios { Peers, main_host, peer_address, remove_file, run_command, write_file }
 import ./forest { Forest, list_rows }
 import ./main
 
@@ -42,8 +42,23 @@ pub fn collect_late_files() {
   expect run_command(sync_once).exit_code == 0
 }
 
-pub fn files_in(folder: Str) -> Map<Text, List<u8>> {
-  main_host().edit_disk(disk => disk.files.filter((path, _) => path.starts_with("{folder}/")))
+// Leaves a misread spruce open, and a file that repeats it still on the machine.
+pub fn with_misread_spruce(scene: fn()) {
+  with_machines(["north"], () => {
+    list_rows("north", "mon.csv", "H1-1,pine,0.412 H1-2,spruce,8")
+    expect run_command(sync_once).exit_code == 0
+    list_rows("north", "tue.csv", "H1-2,spruce,8 H1-3,pine,0.6")
+    scene()
+  })
+}
+
+// With no folder, it returns every file on the disk.
+pub fn files_in(folder: Str = "") -> Map<Text, List<u8>> {
+  prefix = if folder.is_empty() { "" } else { "{folder}/" }
+  files = main_host().edit_disk(disk => disk.files.filter((path, _) => path.starts_with(prefix)))
+
+  // For a while, the fake disk keeps a file that was removed while open, under a name with a NUL.
+  files.filter((path, _) => not path.starts_with("\u{0}"))
 }
 
 pub fn remove_folder(folder: Str) {
@@ -53,13 +68,22 @@ pub fn remove_folder(folder: Str) {
   })
 }
 
+// Makes these the ledger's only files.
 pub fn restore(backup: Map<Text, List<u8>>) {
-  remove_folder("data/ledger")
+  for path, _ in files_in("data/ledger") { remove_file(path) }
   for path, contents in backup { write_file(path, contents) }
 }
 
-// Every command has to say each of these words, and do nothing.
-pub fn expect_damage(words: Str) {
+// The command has to exit with 2, give this reason and do nothing.
+pub fn expect_refusal(command: Str, reason: Str) {
+  files = files_in()
+  run = run_command("{command} --data data")
+  expect run.exit_code == 2 and run.stdout == "" and run.stderr.contains(reason)
+  expect files_in() == files
+}
+
+// Every command has to name this file and these periods, and do nothing.
+pub fn expect_damage(file: Str, periods: [Str] = []) {
   listings = Peers.listings
   files = files_in("data")
   reports = ["totals", "totals --period nil", "periods", "stems"].map(name => "{name} --data data")
@@ -69,10 +93,13 @@ pub fn expect_damage(words: Str) {
     "correct --data data --stem H1-2 --volume 1",
     "correct --data data --stem nil --volume none",
   ]
-  for command in changes + reports {
+
+  // Two of them come again, since a refused run mustn't make the ledger look whole.
+  for command in [reports[0], sync_once] + changes + reports {
     run = run_command(command)
-    expect run.exit_code == 3 and run.stdout == "" and run.stderr.contains("the ledger is damaged")
-    for word in words.words() { expect run.stderr.contains(word) }
+    expect run.exit_code == 3 and run.stdout == ""
+    expect run.stderr.contains("the ledger is damaged at {file}")
+    for period in periods { expect run.stderr.contains(period) }
   }
 
   expect Peers.listings == listings and files_in("data") == files
