@@ -5,7 +5,7 @@ import server/scenarios {
   start_command,
 }
 import ./forest { Forest, pines }
-import ./office { sheet_rows, sync_once, with_machines }
+import ./office { receipt, sheet_rows, sync_once, with_machines }
 
 with scenarios, Peers = Forest {}
 

@@ -4,28 +4,17 @@ import server/scenarios {
 }
 import ./forest { Forest, list_rows }
 import ./office {
-  collect_late_files, expect_refusal, sheet_rows, sync_forever, sync_once, with_machines,
+  collect_late_files, expect_refusal, receipt, sheet_rows, sync_forever, sync_once, with_machines,
+  with_receipts,
 }
 
 with scenarios, Peers = Forest {}
 
 // A folder from before there were corrections.
 fn with_two_receipts(scene: fn()) {
-  north = """
-    \{"machine":"north","file":"mon.csv",
-      "version":"26a405b53be319c44256d353c41f473b7a91091445664f5d2d979aea0c9a602e",
-      "stems":[\{"id":"H1-1","species":"pine","volume":0.412\},
-        \{"id":"H1-2","species":"spruce","volume":8.000\}]\}
-    """
-  south = """
-    \{"machine":"south","file":"mon.csv",
-      "version":"da941c63babe817b58cd923f04b320ed2bb1593f1519bd10033d925911361f80",
-      "stems":[\{"id":"S1-1","species":"birch","volume":0.250\},
-        \{"id":"S1-2","species":"spruce","volume":1.100\}]\}
-    """
-  with_machines(["north"], () => {
-    write_file("data/ledger/00000001.json", north)
-    write_file("data/ledger/00000002.json", south)
+  north = receipt("north", "mon.csv", "H1-1,pine,0.412 H1-2,spruce,8.000")
+  south = receipt("south", "mon.csv", "S1-1,birch,0.250 S1-2,spruce,1.100")
+  with_receipts([north, south], () => {
     write_file("data/receipt-count.json", `{"receipts":2}`)
     scene()
   })

@@ -5,7 +5,7 @@ import server/scenarios {
   start_command,
 }
 import ./forest { Forest }
-import ./office { sheet_rows, sync_once, with_misread_spruce }
+import ./office { receipt, sheet_rows, sync_once, with_misread_spruce }
 
 with scenarios, Peers = Forest {}
 

@@ -4,7 +4,7 @@ import server/scenarios {
   set_disk_fault, set_peer, start_command, wait,
 }
 import ./forest { Forest, pines, version_of }
-import ./office { grand_total, sync_forever, sync_once, with_machines }
+import ./office { grand_total, receipt, sync_forever, sync_once, with_machines }
 
 with scenarios, Peers = Forest {}
 

@@ -2,8 +2,8 @@
 import server/scenarios { Peers, remove_file, run_command, start_command, wait, write_file }
 import ./forest { Forest, list_rows }
 import ./office {
-  expect_damage, files_in, grand_total, remove_folder, restore, sheet_rows, sync_forever, sync_once,
-  with_misread_spruce,
+  expect_damage, files_in, grand_total, receipt, remove_folder, restore, sheet_rows, sync_forever,
+  sync_once, with_misread_spruce,
 }
 
 with scenarios, Peers = Forest {}

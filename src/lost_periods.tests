@@ -4,8 +4,8 @@ import server/scenarios {
 }
 import ./forest { Forest, list_rows }
 import ./office {
-  collect_late_files, expect_damage, files_in, remove_folder, restore, sheet_rows, sync_forever,
-  sync_once, with_machines,
+  collect_late_files, expect_damage, files_in, receipt, remove_folder, restore, sheet_rows,
+  sync_forever, sync_once, with_machines,
 }
 
 with scenarios, Peers = Forest {}

@@ -4,15 +4,11 @@ import server/scenarios {
 }
 import ./forest { Forest, pines }
 import ./office {
-  expect_damage, files_in, grand_total, remove_folder, restore, sync_forever, sync_once,
-  with_machines,
+  expect_damage, files_in, grand_total, receipt, receipt_name, receipt_path, remove_folder, restore,
+  sync_forever, sync_once, with_machines,
 }
 
 with scenarios, Peers = Forest {}
-
-fn receipt_name(number: Int) -> Text { "{number.zero_pad(8)}.json" }
-
-fn receipt_path(number: Int) -> Text { "data/ledger/{receipt_name(number)}" }
 
 // The ledger has to have just this many receipts.
 fn back_up(receipts: Size) -> Map<Text, List<u8>> {

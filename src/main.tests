@@ -1,51 +1,28 @@
 // These tests run the real main on a simulated machine.
-import server/scenarios { CommandResult, remove_file, run_command, write_file }
-import ./office { expect_refusal, files_in }
+import server/scenarios { CommandResult, Peers, remove_file, run_command, write_file }
+import ./forest { Forest }
+import ./office { expect_refusal, files_in, receipt, rejection, sync_once, with_receipts }
 
-with scenarios
+with scenarios, Peers = Forest {}
 
-const first_receipt = """
-  \{"machine":"north","file":"a.csv","version":"1","stems":[
-    \{"id":"N1","species":"spruce","volume":0.5\},
-    \{"id":"N2","species":"pine","volume":1.25\}]\}
-  """
-
-const second_receipt = """
-  \{"machine":"south","file":"a.csv","version":"1","stems":[
-    \{"id":"S1","species":"pine","volume":0.001\}]\}
-  """
-
-fn with_receipts(scene: fn()) {
-  files: [(Str, [u8])] = [
-    ("data/ledger/00000001.json", first_receipt),
-    ("data/ledger/00000002.json", second_receipt),
+fn two_machines() -> List<Text> {
+  [
+    receipt("north", "a.csv", "N1,spruce,0.5 N2,pine,1.25"),
+    receipt("south", "a.csv", "S1,pine,0.001"),
   ]
-  scenarios.run(main, autostart: false, files: files, scene)
 }
 
+fn monday() -> Text { receipt("north", "mon.csv", "H1-1,pine,0.412") }
+
 test "totals adds up the receipts" {
-  with_receipts(() => {
+  with_receipts(two_machines(), () => {
     expect run_command("totals --data data")
       == CommandResult { stdout: "species,stems,volume\npine,2,1.251\nspruce,1,0.500\n,3,1.751\n" }
   })
 }
 
-const monday = """
-  \{"machine":"north","file":"mon.csv",
-    "version":"c229361347907ece187e5db26691f79d017d1e682cb4921d16994c8c0441c1bf",
-    "stems":[\{"id":"H1-1","species":"pine","volume":0.412\}]\}
-  """
-
-const tuesday = """
-  \{"machine":"north","file":"tue.csv",
-    "version":"5e190368e3378df397429e5c3194f4dd0e19f1816ca133a6a472773ad4a847ec",
-    "stems":[\{"id":"H1-2","species":"spruce","volume":0.8\}]\}
-  """
-
 test "a ledger with no count opens as it is, unless it has a gap" {
-  with_receipts(() => {
-    write_file("data/ledger/00000001.json", monday)
-    write_file("data/ledger/00000002.json", tuesday)
+  with_receipts([monday(), receipt("north", "tue.csv", "H1-2,spruce,0.8")], () => {
     expect run_command("totals --data data")
       == CommandResult { stdout: "species,stems,volume\npine,1,0.412\nspruce,1,0.800\n,2,1.212\n" }
 
@@ -56,14 +33,7 @@ test "a ledger with no count opens as it is, unless it has a gap" {
 }
 
 test "totals warns of a rejected file, and still succeeds" {
-  with_receipts(() => {
-    rejected = """
-      \{"machine":"north","file":"tue.csv",
-        "version":"5764a5639563c7a90790c2adc410adf4984e30db9235dc1379cb989e651ae1ab","stems":[],
-        "rejection":"volume: must be from 0 to 10000, with at most 3 decimals, on line 3"\}
-      """
-    write_file("data/ledger/00000001.json", monday)
-    write_file("data/ledger/00000002.json", rejected)
+  with_receipts([monday(), rejection("north", "tue.csv")], () => {
     run = run_command("totals --data data")
     expect run.exit_code == 0 and run.stderr.contains("tue.csv")
     expect run.stdout == "species,stems,volume\npine,1,0.412\n,1,0.412\n"
@@ -71,14 +41,7 @@ test "totals warns of a rejected file, and still succeeds" {
 }
 
 test "a rejection that was saved without its good rows still opens" {
-  with_receipts(() => {
-    rejected = """
-      \{"machine":"north","file":"mon.csv",
-        "version":"dfb74baa64626c453cfe5396b1053e85b5d05d7c6a942055f08a691ba999675c","stems":[],
-        "rejection":"volume: must be from 0 to 10000, with at most 3 decimals, on line 2"\}
-      """
-    write_file("data/ledger/00000001.json", rejected)
-    write_file("data/ledger/00000002.json", monday)
+  with_receipts([rejection("north", "mon.csv"), monday()], () => {
     write_file("data/receipt-count.json", `{"receipts":2}`)
     expect run_command("totals --data data")
       == CommandResult { stdout: "species,stems,volume\npine,1,0.412\n,1,0.412\n" }
@@ -86,11 +49,11 @@ test "a rejection that was saved without its good rows still opens" {
 }
 
 test "a damaged ledger gives an error, and not totals that are too low" {
-  with_receipts(() => {
+  with_receipts(two_machines(), () => {
     if each(true, false) {
       remove_file("data/ledger/00000001.json")
     } else {
-      write_file("data/ledger/00000001.json", first_receipt[..60])
+      write_file("data/ledger/00000001.json", two_machines()[0][..60])
     }
 
     run = run_command("totals --data data")
@@ -100,56 +63,34 @@ test "a damaged ledger gives an error, and not totals that are too low" {
 }
 
 test "a damaged ledger stops the worker, which would otherwise count its stems again" {
-  with_receipts(() => {
-    write_file("machines.json", `{"machines":[{"name":"north","url":"http://north"}]}`)
+  with_receipts(two_machines(), () => {
     write_file("data/ledger/0000000{each(1, 2, 4)}.json", "")
 
-    run = run_command("sync --data data --machines machines.json --once")
+    run = run_command(sync_once)
     expect run.exit_code == 3 and run.stderr.contains("the ledger is damaged")
   })
 }
 
 test "a mistyped folder isn't taken for an empty one" {
-  with_receipts(() => {
+  with_receipts(two_machines(), () => {
     expect run_command(
       "{each("totals", "periods", "stems", "close --period jan")} --data dtaa"
     ).exit_code == 3
   })
 }
 
-const rejected_wednesday = """
-  \{"machine":"west","file":"wed.csv",
-    "version":"4eeaba1bc0571ccc6f009c8a0ededcb32d12a7ce83d6bcb2fbeba8cf3c386fb8","stems":[],
-    "rejection":"volume: must be from 0 to 10000, with at most 3 decimals, on line 2"\}
-  """
-
 // A folder from before there were periods.
 fn with_three_machines(scene: fn()) {
-  south_monday = """
-    \{"machine":"south","file":"mon.csv",
-      "version":"98515dba0536622964af3aa5f010d858dc1fcfab1dddb0ae6ab36f6ae843deb7",
-      "stems":[\{"id":"S1-2","species":"spruce","volume":0.800\},
-        \{"id":"S1-1","species":"birch","volume":0.250\}]\}
-    """
-  north_monday = """
-    \{"machine":"north","file":"mon.csv",
-      "version":"07fe389abc29ed88fdd93747c1519db3f08d144e725318833c78403fdc30b125",
-      "stems":[\{"id":"H1-1","species":"pine","volume":0.412\},
-        \{"id":"H1-2","species":"spruce","volume":1.100\}]\}
-    """
-  north_tuesday = """
-    \{"machine":"north","file":"tue.csv",
-      "version":"73e6be18f8b85cccc7db55850149c99b6ffbdc724c7a608a5f1d46d74b2fede9",
-      "stems":[\{"id":"H1-3","species":"pine","volume":0.600\}]\}
-    """
-  files: [(Str, [u8])] = [
-    ("data/ledger/00000001.json", south_monday),
-    ("data/ledger/00000002.json", north_monday),
-    ("data/ledger/00000003.json", north_tuesday),
-    ("data/ledger/00000004.json", rejected_wednesday),
-    ("data/receipt-count.json", `{"receipts":4}`),
+  receipts: List<Text> = [
+    receipt("south", "mon.csv", "S1-2,spruce,0.800 S1-1,birch,0.250"),
+    receipt("north", "mon.csv", "H1-1,pine,0.412 H1-2,spruce,1.100"),
+    receipt("north", "tue.csv", "H1-3,pine,0.600"),
+    rejection("west", "wed.csv"),
   ]
-  scenarios.run(main, autostart: false, files: files, scene)
+  with_receipts(receipts, () => {
+    write_file("data/receipt-count.json", `{"receipts":4}`)
+    scene()
+  })
 }
 
 const three_machines = """

@@ -1,7 +1,7 @@
 // Helpers that run the real main at a simulated office, and look at its disk.
 import json
 import server/scenarios { Peers, main_host, peer_address, remove_file, run_command, write_file }
-import ./forest { Forest, list_rows }
+import ./forest { Forest, list_rows, version_of }
 import ./main
 
 with Peers = Forest {}
@@ -48,6 +48,39 @@ pub fn with_misread_spruce(scene: fn()) {
     list_rows("north", "mon.csv", "H1-1,pine,0.412 H1-2,spruce,8")
     expect run_command(sync_once).exit_code == 0
     list_rows("north", "tue.csv", "H1-2,spruce,8 H1-3,pine,0.6")
+    scene()
+  })
+}
+
+// A receipt's JSON, written without the program's help, and with no `good_rows`, as older versions
+// wrote it. The rows are given as for `list_rows`.
+pub fn receipt(machine: Str, file: Str, rows: Str) -> Text {
+  entry = json.object().put("machine", machine).put("file", file).put("version", version_of(rows))
+  entry.raw_list("stems", stems_in(rows)).finish()
+}
+
+// The same for a version with a wrong volume.
+pub fn rejection(machine: Str, file: Str) -> Text {
+  entry = json.object().put("machine", machine).put("file", file).put("version", version_of("?"))
+  reason = "volume: must be from 0 to 10000, with at most 3 decimals, on line 2"
+  entry.raw_list("stems", List<Text>()).put("rejection", reason).finish()
+}
+
+fn stems_in(rows: Str) -> List<Text> {
+  rows.words().map(row => {
+    [id, species, volume] = row.split(',').list() else panic("a row has three cells")
+    json.object().put("id", id).put("species", species).raw("volume", volume).finish()
+  })
+}
+
+pub fn receipt_name(number: Int) -> Text { "{number.zero_pad(8)}.json" }
+
+pub fn receipt_path(number: Int) -> Text { "data/ledger/{receipt_name(number)}" }
+
+// Runs a scene at an office whose data folder has just these receipts, and no count.
+pub fn with_receipts(receipts: [Text], scene: fn()) {
+  with_machines(["north"], () => {
+    for at, contents in receipts { write_file(receipt_path(at + 1), contents) }
     scene()
   })
 }

@@ -1,7 +1,7 @@
 // A rejected file whose name is used again before its trees are counted.
 import server/scenarios { Peers, power_loss, run_command }
 import ./forest { Forest, list_rows }
-import ./office { files_in, grand_total, sheet_rows, sync_once, with_machines }
+import ./office { files_in, grand_total, rejection, sheet_rows, sync_once, with_machines }
 
 with scenarios, Peers = Forest {}
 
