@@ -19,7 +19,7 @@ test "today's growing file doesn't keep yesterday's from being collected" {
   })
 }
 
-test "nor does it if each run is stopped before today's file has arrived" {
+test "yesterday's file is collected even if each run is stopped before today's has arrived" {
   with_machines(["north"], () => {
     Peers.files[("north", "today.csv")] = pines("T1 T2")
     Peers.files[("north", "yesterday.csv")] = pines("Y1")

@@ -73,7 +73,7 @@ test "of two closings that meet, one may give way" {
   })
 }
 
-test "whatever fails while they all run at once, the ledger is whole and printed figures stand" {
+test "whatever fails as two closings meet a sync, the ledger is whole and printed figures stand" {
   set_time_limit(120s)
   with_machines(["north"], () => {
     collect_two_of_three()

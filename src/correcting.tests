@@ -91,7 +91,7 @@ test "a closed period's stem keeps its volume, whether or not it was corrected b
   })
 }
 
-test "so does one in a period that was closed before there were corrections" {
+test "a stem keeps its volume in a period that was closed before there were corrections" {
   with_two_receipts(() => {
     write_file("data/ledger/period-00000001.json", `{"name":"jan","receipts":1}`)
     expect_refusal("correct --stem H1-2 --volume 0.8", "closed period jan")

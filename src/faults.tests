@@ -76,7 +76,7 @@ test "no kill, power cut or failed save makes a whole ledger look damaged, even 
   })
 }
 
-test "nor does reading the totals at any point of a sync, or a sync at any point of that" {
+test "a whole ledger never looks damaged when totals and a sync overlap, at any point of either" {
   set_time_limit(120s)
   with_machines(["north"], () => {
     collect_first_of_two()

@@ -56,7 +56,7 @@ test "removing the count goes on without the newest correction, or a receipt tha
   })
 }
 
-test "it doesn't mend a gap, or the loss of a corrected stem or of a closed period's correction" {
+test "removing the count doesn't mend a gap, a lost corrected stem or a period's lost correction" {
   with_one_correction(() => {
     correct_another()
     lost = each(first_correction, second_receipt, second_correction)
@@ -107,7 +107,7 @@ test "a correction that's unreadable, has no stem or would change a closed perio
   })
 }
 
-test "so is a period that has fewer corrections than the one before it" {
+test "a period that has fewer corrections than the one before it is damage" {
   with_one_correction(() => {
     _ = sheet_rows("close --period jan")
     write_file("data/ledger/period-00000002.json", `{"name":"feb","receipts":2}`)

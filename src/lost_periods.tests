@@ -116,7 +116,7 @@ test "a worker that began before a closing doesn't drop the period from the coun
   })
 }
 
-test "nor does it save over a count that it can't read" {
+test "a worker ends without saving over a count that it can't read" {
   with_machines(["north"], () => {
     worker = start_command("{sync_forever} --interval 1m")
     wait(10s)

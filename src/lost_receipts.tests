@@ -39,7 +39,7 @@ test "the loss of the newest receipt is noticed, and putting it back mends it" {
   })
 }
 
-test "so is the loss of the whole ledger" {
+test "the loss of the whole ledger is noticed, and putting it back mends it" {
   with_machines(["north"], () => {
     backup = collect_two_days()
     remove_folder("data/ledger")

@@ -162,7 +162,7 @@ test "a report can cover one period, which has to be known" {
   })
 }
 
-test "a name that's refused changes nothing" {
+test "a period's name that's refused changes nothing" {
   with_three_machines(() => {
     expect_sheet("close --period jan", three_machines)
     remove_file("data/receipt-count.json")
@@ -178,7 +178,7 @@ test "a name that's refused changes nothing" {
   })
 }
 
-test "names are compared exactly" {
+test "periods' names are compared exactly" {
   with_three_machines(() => {
     names: List<Text> = ["jan", "Jan", "Open", "0", "00", "a-", "z".repeat(40)]
     for name in names {

@@ -56,7 +56,7 @@ test "bytes that rot on the disk aren't verified" {
   expect open("partial", version_of(contents)).verified_contents() is none
 }
 
-test "other versions are thrown away" {
+test "the downloads of other versions are thrown away" {
   begin(contents, 4)
   begin("an older version", 7)
   keep_only("partial", Set.of([version_of(contents)]))

@@ -33,7 +33,7 @@ test "a machine can't add a column or a formula to the report by a species' name
   expect by_species_of_all(tally).lines()[1..3] == [`"'=1+1","1","1.000"`, `"fir,9",1,2.000`]
 }
 
-test "nor by an identifier or a file's name, in the list of stems" {
+test "an identifier or a file's name can't add a column or a formula to the list of stems" {
   stem = Stem { id: "=1+1", species: "pine", volume: 1 }
   entry = Entry { stem, machine: "north", file: "a,b.csv", period: "open" }
   expect csv.rows(stems([entry]), ',')[1] == ["'=1+1", "pine", "1.000", "north", "a,b.csv", "open"]

@@ -67,7 +67,7 @@ test "bytes that came before a cut or a stall are kept" {
   expect piece.bytes == "ef".bytes and piece.problem is some(:link(_))
 }
 
-test "a trickle isn't a stall, but its turn ends after a minute" {
+test "a trickle isn't a stall, but its request ends after a minute" {
   drips = ["e", "f", "g", "h", "i", "j"].map(byte => send(byte, after_ms: 25_000))
   (piece, _) = fetch_rest([head(206, version, "4-9/10", 6)] + drips)
   expect piece.bytes == "efg".bytes and piece.problem is none

@@ -1,4 +1,4 @@
-// A file that keeps growing while it waits for its turn.
+// A file that keeps growing while it waits for a slot, or for its machine's other files.
 import server/scenarios {
   Behavior, HostProcess, PeerResponse, Peers, becomes_true, read_file, set_peer, set_peer_behavior,
   start_command, wait,
@@ -60,7 +60,7 @@ test "a large growing file doesn't keep out a small one" {
   })
 }
 
-// What takes turns with today's file, on other machines and on its own.
+// What today's file has to wait for, on other machines and on its own.
 type Rival = stalled | slow | slow_and_felling
 type Rivals = List<Rival> where it.size <= 4
 type Neighbor = long | long_and_felling | short_and_felling
@@ -74,7 +74,7 @@ table Link | answer_time: Duration {
   slow     | 25s
 }
 
-// Each answer has 40 bytes, so a slow rival needs over 200 turns.
+// Each answer has 40 bytes, so a slow rival needs a slot over 200 times.
 fn set_up_rivals(rivals: [Rival]) {
   Peers.piece_size = 40
   for at, name in others(rivals.size) {
@@ -119,8 +119,8 @@ fn expect_collected(
 
     worker = start_command("{if is_once { sync_once } else { sync_forever }} --slots {slots}")
 
-    // Two visits need at most 30 turns. A machine's turn has at most nine answers, if it's catching
-    // up with a file that it can't finish.
+    // Two visits need a slot at most 30 times. A machine keeps one for at most nine answers, if
+    // it's catching up with a file that it can't finish.
     deadline = Clock.now() + 25s * 9 * (rivals.size + 1) * 30
     while not is_collected("today.csv") {
       expect Clock.now() < deadline
@@ -146,13 +146,13 @@ test "a file that downloads ten times as fast as it changes is collected, howeve
   expect_collected(rivals, slots, neighbors, link, answers, is_once)
 }
 
-test "so is one that takes many answers, or several minutes, behind a long line" {
+test "a growing file that takes many answers, or several minutes, is collected behind a long line" {
   set_time_limit(120s)
   rivals = List.filled(each(4, 12), Rival.slow_and_felling)
   expect_collected(rivals, slots: 1, neighbors: [], each(Link.all), answers: 9, is_once: true)
 }
 
-test "so is one whose turns keep coming just before a change" {
+test "a growing file is collected even if it keeps getting a slot just before a change" {
   set_time_limit(120s)
   rivals: [Rival] = [:slow, :stalled, :stalled, :slow]
   neighbors = List.filled(2, Neighbor.long_and_felling)
@@ -252,7 +252,8 @@ test "a machine that's slow to catch up soon gives up its slot" {
     set_peer_behavior("south", Behavior { path: "/files/a.csv", delay: 20s })
     worker = start_command("{sync_forever} --slots 1 --timeout 1h")
 
-    // North's turn comes between south's two. By then it has far more to send, or can't be listed.
+    // North gets the slot between south's two answers. By then it has far more to send, or can't be
+    // listed.
     wait(10s)
     put_file("north", "today.csv", 10_000)
     wait(10500ms)

@@ -9,7 +9,7 @@ import ./office { grand_total, sync_forever, sync_once, with_machines }
 
 with scenarios, Peers = Forest {}
 
-test "machines download at once, up to the number of slots, and take turns" {
+test "machines download at once, up to the number of slots, and line up again after each request" {
   names: [Str] = ["a", "b", "c", "d"]
   with_machines(names, () => {
     Peers.piece_size = 20
@@ -159,7 +159,7 @@ test "a second worker on the same folder is refused" {
   })
 }
 
-test "it keeps polling, and the totals can be read as they grow" {
+test "the worker keeps polling, and the totals can be read as they grow" {
   with_machines(["north"], () => {
     Peers.files[("north", "a.csv")] = pines("N1")
     since = checkpoint()
@@ -211,7 +211,7 @@ test "however a file fails, a machine that answers is asked at least once in eac
   })
 }
 
-test "it never gives up on a machine that's out of coverage" {
+test "without --once, the worker never gives up on a machine that's out of coverage" {
   with_machines(["north"], () => {
     Peers.files[("north", "a.csv")] = pines("N1")
     set_peer("north", :down)
