@@ -118,3 +118,21 @@ test "a correction beside a running sync isn't undone by a later file or a resta
     expect read_file("data/files/north/mon.csv") == Peers.files[("north", "mon.csv")]
   })
 }
+
+test "a saved correction in a closed period stands, and a period named Open isn't the open one" {
+  north = receipt("north", "mon.csv", "H1-1,pine,0.412 H1-2,spruce,8.0")
+  with_receipts([north, receipt("south", "mon.csv", "S1-1,birch,0.25")], () => {
+    write_file("data/ledger/correction-00000001.json", `{"stem":"H1-2","volume":0.8,"receipt":1}`)
+    write_file(
+      "data/ledger/period-00000001.json",
+      `{"name":"2027-01","receipts":1,"corrections":1}`,
+    )
+    write_file("data/receipt-count.json", `{"receipts":2,"periods":["2027-01"],"corrections":1}`)
+
+    expect_refusal("correct --stem H1-2 --volume 0.9", "2027-01")
+    expect_correction("--stem H1-2 --volume 0.8", "H1-2,0.800,0.800")
+    expect sheet_rows("close --period Open")
+      == ["south,birch,1,0.250", "south,,1,0.250", ",,1,0.250"]
+    expect sheet_rows("periods") == ["2027-01,2,1.212", "Open,1,0.250", "open,0,0.000", ",3,1.462"]
+  })
+}

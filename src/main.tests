@@ -1,7 +1,9 @@
 // These tests run the real main on a simulated machine.
 import server/scenarios { CommandResult, Peers, remove_file, run_command, write_file }
 import ./forest { Forest }
-import ./office { expect_refusal, files_in, receipt, rejection, sync_once, with_receipts }
+import ./office {
+  expect_damage, expect_refusal, files_in, receipt, rejection, sync_once, with_receipts,
+}
 
 with scenarios, Peers = Forest {}
 
@@ -187,5 +189,15 @@ test "periods' names are compared exactly" {
 
     rows = run_command("periods --data data").stdout.lines().map(row => copy row.cut(',').0)
     expect rows == ["period"] + names + ["open", ""]
+  })
+}
+
+test "a period or a correction that only the saved count has is damage" {
+  with_receipts([receipt("north", "mon.csv", "H1-1,pine,0.412 H1-2,spruce,8.0")], () => {
+    write_file("data/receipt-count.json", `{"receipts":1,"periods":["2027-01"]}`)
+    expect_damage("period-00000001.json", ["2027-01"])
+
+    write_file("data/receipt-count.json", `{"receipts":1,"corrections":1}`)
+    expect_damage("correction-00000001.json")
   })
 }

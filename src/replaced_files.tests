@@ -1,7 +1,9 @@
 // A rejected file whose name is used again before its trees are counted.
 import server/scenarios { Peers, power_loss, run_command }
 import ./forest { Forest, list_rows }
-import ./office { files_in, grand_total, rejection, sheet_rows, sync_once, with_machines }
+import ./office {
+  expect_refusal, files_in, grand_total, rejection, sheet_rows, sync_once, with_machines,
+}
 
 with scenarios, Peers = Forest {}
 
@@ -163,5 +165,20 @@ test "no kill, power cut or failed save loses a rejection's rows, or the warning
 
     sync_rows("today.csv", "H1-3,pine,1", exit_code: 0)
     expect_warnings(warning("north", "today.csv", 2, "H1-1"))
+  })
+}
+
+test "a stem that's only in a rejection's saved rows is warned of, and can't be corrected" {
+  with_machines(["north", "south"], () => {
+    sync_rows("today.csv", "H1-1,pine,0.4 H1-2,pine,0.4125 H1-3,pine,0.6", exit_code: 1)
+    sync_rows("today.csv", "H1-4,pine,1", exit_code: 0)
+    list_rows("south", "late.csv", "H1-1,pine,0.4")
+    expect run_command(sync_once).exit_code == 0
+
+    expect sheet_rows("totals --by machine") == [
+      "north,pine,1,1.000", "north,,1,1.000", "south,pine,1,0.400", "south,,1,0.400", ",,2,1.400",
+    ]
+    expect_warnings(warning("north", "today.csv", 1, "H1-3"))
+    expect_refusal("correct --stem H1-3 --volume 0.6", "H1-3")
   })
 }
