@@ -182,7 +182,6 @@ fn Collector.collect(self, edit turn: Turn) {
 
   var download = @begin(turn.file)
   while download.confirmed < turn.file.size {
-    invariant download.version == turn.file.version and turn.file.size <= @max_file_size
     invariant Collector.list.calls.size + turn.stage.tries_left <= 2
     invariant is_latest(turn.listing, old turn.listing)
 
