@@ -52,7 +52,7 @@ test "where a correction meets a closing or another correction, one may give way
   })
 }
 
-test "whatever fails as correct, close and sync run at once, printed corrections and figures stand" {
+test "whatever fails as correct, close and sync meet, printed corrections and figures stand" {
   set_time_limit(120s)
   with_misread_spruce(() => {
     runs = simulate(() => {
